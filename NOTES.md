@@ -1,0 +1,21 @@
+# Notes
+
+## Open questions about the spec
+- **What becomes of a request that crashes every checker it's given to?** Denying it would hand its
+  seat to a later request because of a crash. So it stays undecided, everything behind it stays
+  undecided too, unrelated requests carry on, and the run exits with 1.
+- **Do requests arrive during a run?** Here they don't. A run takes a whole batch, in arrival order,
+  since it can only favor long chains that it can see.
+- **What if the checker approves the impossible,** such as a swap out of a class that the student
+  isn't in? Every request goes to the checker, but such a one is denied whatever the checker says.
+- **What is "waiting" that a class causes?** The spec gives no measure. README.md gives ours.
+
+## Rules that must always hold
+1. Nobody jumps the queue. A request isn't checked until every earlier one that shares its student
+   or one of its classes has been decided, even if a checker crashes.
+2. With a repeatable checker, the decisions and rosters are those of handling the requests one at a
+   time in arrival order.
+3. A swap changes both classes or neither, and only an approved request changes anything.
+4. A request is held back only by an earlier undecided one that shares its student or a class. Of
+   those that are free to go, the one at the head of the longest chain goes first.
+5. No request is lost or decided twice, and a checker's failure is never taken for a decision.
