@@ -1,0 +1,37 @@
+// Requests, and which of them can affect each other.
+import json { Json }
+
+pub type Name = Text where it.size > 0, "can't be empty"
+
+// A request that has both a class to drop and a class to add is a swap.
+pub data Request { id: Name, student: Name, drop: Name? = none, add: Name? = none }
+  where drop is not none or add is not none, "needs a class to add or to drop",
+    drop != add, "can't add and drop the same class"
+
+pub Request is Json
+
+// Requests queue up in a lane for each student and a lane for each class.
+pub type Lane = student(Text) | class(Text)
+
+pub fn Request.names_class(self, class: Str) -> Bool { @drop == class or @add == class }
+
+pub fn Request.classes(self) -> List<Text> {
+  var classes = List<Text>()
+  if @drop is some(class) { classes.push(class) }
+  if @add is some(class) { classes.push(class) }
+  classes
+}
+
+pub fn Request.lanes(self) -> List<Lane> {
+  var lanes: List<Lane> = [:student(@student)]
+  if @drop is some(class) { lanes.push(:class(class)) }
+  if @add is some(class) { lanes.push(:class(class)) }
+  lanes
+}
+
+// Two requests conflict if they share a student or a class.
+pub spec fn conflict(a: Request, b: Request) -> Bool {
+  a.student == b.student
+    or (a.drop is not none and (a.drop == b.drop or a.drop == b.add))
+    or (a.add is not none and (a.add == b.drop or a.add == b.add))
+}
