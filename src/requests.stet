@@ -23,10 +23,19 @@ pub fn Request.classes(self) -> List<Text> {
 }
 
 pub fn Request.lanes(self) -> List<Lane> {
+  claim every lane: Lane { result.has(lane) == is_in(self, lane) }
+
   var lanes: List<Lane> = [:student(@student)]
   if @drop is some(class) { lanes.push(:class(class)) }
   if @add is some(class) { lanes.push(:class(class)) }
   lanes
+}
+
+pub spec fn is_in(request: Request, lane: Lane) -> Bool {
+  match lane {
+    :student(student) => request.student == student
+    :class(class) => request.drop == class or request.add == class
+  }
 }
 
 // Two requests conflict if they share a student or a class.
@@ -34,4 +43,13 @@ pub spec fn conflict(a: Request, b: Request) -> Bool {
   a.student == b.student
     or (a.drop is not none and (a.drop == b.drop or a.drop == b.add))
     or (a.add is not none and (a.add == b.drop or a.add == b.add))
+}
+
+// Returns a lane that both requests are in, if they conflict.
+pub spec fn shared_lane(a: Request, b: Request) -> Lane {
+  claim conflict(a, b) == (is_in(a, result) and is_in(b, result))
+
+  if a.drop is some(class) and is_in(b, :class(class)) { return :class(class) }
+  if a.add is some(class) and is_in(b, :class(class)) { return :class(class) }
+  :student(a.student)
 }
