@@ -98,6 +98,8 @@ pub fn find_followers(blockers: [List<Size>]) -> List<List<Size>> {
 // For each request, the length of the longest chain that it heads, in which each request waits for
 // the one before. A request that nothing waits for has a length of 1.
 pub fn chain_lengths(followers: [List<Size>]) -> List<Int> {
+  claim result.size == followers.size
+
   var lengths = List.filled(followers.size, 1)
   for index, behind in reverse followers {
     for follower in behind { lengths[index] = max(lengths[index], lengths[follower] + 1) }
