@@ -38,7 +38,7 @@ fn join_lanes(requests: [Request], index: Size, edit last_in_lane: Map<Lane, Siz
       if last_in_lane.get(done) is some(last) { ahead.has(last) }
     }
 
-    if last_in_lane.get(lane) is some(last) { _ = ahead.push_unique(last) }
+    if last_in_lane.get(lane) is some(last) { ahead.push_unique(last) }
   }
 
   prove every earlier in 0..index {

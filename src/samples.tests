@@ -45,3 +45,42 @@ pub fn slow_chain_lengths(requests: [Request]) -> List<Int> {
 
   lengths
 }
+
+// Enrollments as (student, class) pairs, which the models work on.
+pub type Seats = List<(Text, Text)>
+
+// A repeatable checker's rule: a class has two seats, and a student may take two classes.
+pub fn allows(request: Request, roster_size: Int, timetable_size: Int) -> Bool {
+  request.add is none or (roster_size < 2 and (request.drop is not none or timetable_size < 2))
+}
+
+// Handles the requests one at a time under that rule, and returns which were approved.
+pub fn one_at_a_time(edit seats: Seats, requests: [Request]) -> List<Bool> {
+  var approvals = List<Bool>()
+  for request in requests {
+    roster_size = seats.count(((_, class)) => request.add == class)
+    timetable_size = seats.count(((student, _)) => student == request.student)
+    var is_approved = allows(request, roster_size, timetable_size), next = copy seats
+    if request.drop is some(class) {
+      if next.find((request.student, class)) is some(at) {
+        _ = next.remove(at)
+      } else {
+        is_approved = false
+      }
+    }
+
+    if request.add is some(class) {
+      if next.has((request.student, class)) { is_approved = false }
+      next.push((request.student, class))
+    }
+
+    if is_approved { seats = next }
+    approvals.push(is_approved)
+  }
+
+  approvals
+}
+
+pub fn roster_in(seats: Seats, class: Str) -> List<Text> {
+  seats.filter(seat => seat.1 == class).map(seat => seat.0).sorted()
+}
