@@ -2,6 +2,7 @@
 import ./enrollment { Enrollment, enrolled_after, is_possible }
 import ./requests { Request, conflict }
 import ./schedule { Schedule }
+import ./serial { changes, enrolled_in_turn, is_approved }
 
 pub data Decision { is_approved: Bool, reason: Text = "" }
 
@@ -9,23 +10,49 @@ pub type Registry {
   pub readonly schedule: Schedule,
   pub readonly enrollment: Enrollment,
   pub readonly decisions: List<Decision?>,
+  pub readonly start: ProofOnly<Enrollment>,
 }
   claim @decisions.size == @schedule.requests.size
   claim every index, decision in @decisions {
     (decision is not none) == (@schedule.stages[index] == :finished)
   }
 
+  // In whatever order the decisions came, the rosters are those from carrying out the approved
+  // requests one at a time in arrival order.
+  claim every student: Text {
+    every class: Text {
+      @enrollment.has(student, class)
+        == enrolled_in_turn(@start, @schedule.requests, @decisions, @decisions.size, student, class)
+    }
+  }
+
 pub fn Registry.new(take enrollment: Enrollment, take requests: List<Request>) -> Registry {
-  claim result.schedule.requests == old requests
+  claim result.schedule.requests == old requests and identical(result.start, old enrollment)
   claim every decision in result.decisions { decision is none }
 
   decisions = List<Decision?>.filled(requests.size, none)
-  Registry { schedule: Schedule.new(requests), enrollment, decisions }
+  prove every student: Text {
+    every class: Text {
+      enrollment.has(student, class)
+        == enrolled_in_turn(enrollment, requests, decisions, decisions.size, student, class)
+    }
+  } by {
+    serial.skip_unrelated(enrollment, requests, decisions, 0, decisions.size, student, class)
+  }
+
+  Registry {
+    schedule: Schedule.new(requests),
+    enrollment,
+    decisions,
+    start: proof_only(enrollment),
+  }
 }
 
 // Returns a request that may be checked now, if there is one.
 pub fn Registry.start_next(edit self) -> Size? {
-  claim @schedule.requests == old @schedule.requests and @decisions == old @decisions
+  claim identical(@start, old @start)
+    and @schedule.requests == old @schedule.requests
+    and @decisions == old @decisions
 
   // Nobody jumps the queue.
   claim if result is some(index) {
@@ -43,7 +70,7 @@ pub fn Registry.start_next(edit self) -> Size? {
 // something that can't be carried out becomes a denial.
 pub fn Registry.decide(edit self, index: Size, take verdict: Decision) {
   require index < @schedule.stages.size and @schedule.stages[index] == :started
-  claim @schedule.requests == old @schedule.requests
+  claim identical(@start, old @start) and @schedule.requests == old @schedule.requests
   claim every other, before in old @decisions { other == index or @decisions[other] == before }
   claim @decisions[index] is some(decision)
     and decision.is_approved
@@ -55,5 +82,47 @@ pub fn Registry.decide(edit self, index: Size, take verdict: Decision) {
   }
 
   @decisions[index] = decision
+  prove every student: Text {
+    every class: Text {
+      @enrollment.has(student, class)
+        == enrolled_in_turn(@start, @schedule.requests, @decisions, @decisions.size, student, class)
+    }
+  } by {
+    serial.decide_late(
+      @start,
+      @schedule.requests,
+      old @decisions,
+      @decisions,
+      index,
+      @decisions.size,
+      student,
+      class,
+    )
+  }
+
   @schedule.finish(index)
+}
+
+// From its start until it's decided, a request sees its student's classes and its classes' students
+// just as it would if the requests were handled one at a time. So a repeatable checker gives it the
+// same verdict.
+pub proof fn sees_its_turn(registry: Registry, index: Size, student: Text, class: Text) {
+  spec requests = registry.schedule.requests
+
+  require index < requests.size and registry.schedule.stages[index] == :started
+  require requests[index].student == student
+    or requests[index].drop == class
+    or requests[index].add == class
+
+  claim registry.enrollment.has(student, class)
+    == enrolled_in_turn(registry.start, requests, registry.decisions, index, student, class)
+
+  // That doesn't depend on any decision that has yet to be made.
+  claim every earlier in 0..index {
+    if changes(requests[earlier], student, class) { registry.decisions[earlier] is not none }
+  }
+
+  serial.skip_unrelated(
+    registry.start, requests, registry.decisions, index, requests.size, student, class,
+  )
 }
