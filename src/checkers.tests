@@ -1,0 +1,87 @@
+import exec { FakeExec, FakeStreams, Script, ScriptStep, Scripts }
+import net
+import system { FakeLog }
+
+with Exec, Scripts = FakeExec.new(), Net = FakeStreams.new(), Log = FakeLog.new()
+
+const approved = Decision { is_approved: true }
+
+fn checkers_that(steps: [ScriptStep], max_checkers: Size = 1) -> Checkers {
+  Exec.register("checker", Script { steps, code: 3 })
+  Checkers.new(Options { command: "checker", max_checkers, timeout: 1m })
+}
+
+fn job(index: Size) -> Job {
+  Job { index, id: "r{index}", question: "question {index}\n" }
+}
+
+fn approval(index: Size) -> Text { "\{\"id\":\"r{index}\",\"approved\":true}\n" }
+
+fn Checkers.collect(edit self) -> List<Reply> {
+  var replies = List<Reply>()
+  while not @are_idle() {
+    for reply in @wait() { replies.push(reply) }
+  }
+
+  replies
+}
+
+test "a checker is kept for the next job, and its answer may come in pieces" {
+  var checkers = checkers_that([
+    :read_until("0\n"),
+    :stdout(approval(0)[..5]),
+    :sleep(1s),
+    :stdout(approval(0)[5..]),
+    :read_until("1\n"),
+    :stdout(approval(1)),
+    :read_to_end,
+  ])
+  for index in 0..2 {
+    checkers.ask(job(index))
+    expect not checkers.has_room()
+    expect checkers.collect() == [:answered(index, approved)] and checkers.has_room()
+  }
+
+  checkers.shut_down()
+  expect Exec.calls.size == 1 and not Exec.signals.has(:term)
+}
+
+test "each way of failing is a failure of the checker's job" {
+  (last_step, problem): (ScriptStep, Str) = each(
+    (:sleep(1s), "exited with code 3"),
+    (:stdout(approval(0).trim()), "exited with code 3"),
+    (:sleep(1h), "took too long"),
+    (:stdout(approval(7)), `gave a bad answer (it's for "r7")`),
+  )
+  var checkers = checkers_that([:read_until("\n"), last_step])
+  checkers.ask(job(0))
+  expect checkers.collect() == [:failed(0, "the checker {problem}")] and checkers.has_room()
+}
+
+test "an answer that comes after the timeout's signal doesn't count" {
+  var checkers = checkers_that([])
+  steps: List<ScriptStep> = [:read_until("\n"), :sleep(61s), :stdout(approval(0)), :sleep(1h)]
+  Exec.register("checker", Script { steps, ignores_signals: true })
+  checkers.ask(job(0))
+  expect checkers.collect() == [:failed(0, "the checker took too long")]
+}
+
+test "a checker that answers twice is dismissed, and its first answer stands" {
+  var checkers = checkers_that([:read_until("\n"), :stdout(approval(0) + approval(1)), :sleep(1h)])
+  checkers.ask(job(0))
+  expect checkers.collect() == [:answered(0, approved)]
+  expect Exec.signals.has(:term) and Log.lines.size == 1
+}
+
+test "a checker that doesn't exit at the end of its input is stopped" {
+  var checkers = checkers_that([:read_until("\n"), :stdout(approval(0)), :sleep(1h)])
+  checkers.ask(job(0))
+  _ = checkers.collect()
+  checkers.shut_down()
+  expect Exec.signals.has(:term)
+}
+
+test "a missing program can't start" {
+  var checkers = Checkers.new(Options { command: "missing", max_checkers: 1 })
+  expect checkers.ask(job(0)) fails CannotStart { reason: "no such file or folder" }
+}
