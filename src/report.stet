@@ -1,0 +1,45 @@
+// The output: one JSON object, with a line for each decision and each roster.
+import json { Json }
+import ./dispatcher { Dispatcher }
+
+type Outcome = approved | denied | undecided
+
+data Entry is Json { id: Text, outcome: Outcome, reason: Text? = none }
+
+pub fn render(run: Dispatcher) -> Text {
+  decisions = List.filled_by(run.registry.decisions.size, index => json.encode(entry(run, index)))
+  rosters = run.catalog.classes.map((class, _) => {
+    "{json.quote(class)}:{json.encode(run.registry.enrollment.roster(class))}"
+  })
+
+  sections = [section("decisions", "[", decisions, "]"), section("rosters", "\{", rosters, "}")]
+  "\{\n{sections.join(",\n")}\n}\n"
+}
+
+fn section(name: Str, open: Str, items: [Text], close: Str) -> Text {
+  body = if items.is_empty() { "" } else { "\n    {items.join(",\n    ")}\n  " }
+  "  {json.quote(name)}: {open}{body}{close}"
+}
+
+fn entry(run: Dispatcher, index: Size) -> Entry {
+  id = run.registry.schedule.requests[index].id
+  decision = run.registry.decisions[index]
+    else return Entry { id, outcome: :undecided, reason: why_undecided(run, index) }
+
+  Entry {
+    id,
+    outcome: if decision.is_approved { :approved } else { :denied },
+    reason: if decision.reason.is_empty() { none } else { decision.reason },
+  }
+}
+
+fn why_undecided(run: Dispatcher, index: Size) -> Text {
+  if run.abandoned.get(index) is some(problem) { return problem }
+  for blocker in run.registry.schedule.blockers[index] {
+    if run.registry.decisions[blocker] is none {
+      return "held behind {run.registry.schedule.requests[blocker].id}"
+    }
+  }
+
+  "the run stopped early"
+}
