@@ -10,7 +10,7 @@ import ./registry { Decision }
 // How long a checker has to exit, once its input has closed or it has been sent SIGTERM.
 pub const grace = 2s
 
-pub data Options { command: Command, max_checkers: Size, timeout: Duration = forever }
+pub data Options { command: Command, max_checkers: Int, timeout: Duration = forever }
 
 // Every job gets one reply. A checker that failed is gone by then, with all that it started.
 pub type Reply = answered(Size, Decision) | failed(Size, Text)
@@ -50,6 +50,13 @@ pub fn Checkers.are_idle(self) -> Bool {
 // Gives the job to an idle checker, or else to a new one.
 pub fn Checkers.ask(edit self, job: Job) {
   key = @find_idle() else @start()
+  @send(key, job)
+}
+
+// Gives the job to a new checker, which takes the place of one that failed. An idle one might be
+// about to exit, and that would cost the job another try.
+pub fn Checkers.ask_again(edit self, job: Job) {
+  key = @start()
   @send(key, job)
 }
 

@@ -1,4 +1,5 @@
 // The event loop, which gives requests to checkers and records what they decide.
+import system
 import tasks
 import ./checkers { Checkers, Job }
 import ./input { Catalog, University }
@@ -11,6 +12,7 @@ pub type Dispatcher {
   pub readonly registry: Registry,
   // The requests that were given up on, each with its last failure. They stay in their lanes.
   pub readonly abandoned: Map<Size, Text> = Map(),
+  failure_counts: Map<Size, Int> = Map(),
 }
 
 pub fn Dispatcher.new(take university: University, take requests: List<Request>) -> Dispatcher {
@@ -19,9 +21,9 @@ pub fn Dispatcher.new(take university: University, take requests: List<Request>)
 }
 
 // Works until nothing more can be decided. If it fails, the decisions so far still stand.
-pub fn Dispatcher.run(edit self, options: checkers.Options) {
+pub fn Dispatcher.run(edit self, options: checkers.Options, retries: Int) {
   var pool = Checkers.new(options)
-  @dispatch(edit pool) catch e {
+  @dispatch(edit pool, retries) catch e {
     pool.shut_down()
     fail e
   }
@@ -29,18 +31,36 @@ pub fn Dispatcher.run(edit self, options: checkers.Options) {
   pool.shut_down()
 }
 
-fn Dispatcher.dispatch(edit self, edit pool: Checkers) {
+fn Dispatcher.dispatch(edit self, edit pool: Checkers, retries: Int) {
   while not tasks.is_canceled() {
     while pool.has_room() and @registry.start_next() is some(index) { pool.ask(@job(index)) }
     if pool.are_idle() { return }
 
+    // Every reply is recorded before any checker is started, since a start can fail.
+    var to_retry = List<Size>()
     for reply in pool.wait() {
       match reply {
         :answered(index, verdict) => @registry.decide(index, verdict)
-        :failed(index, problem) => @abandoned[index] = problem
+        :failed(index, problem) => if @count_failure(index, problem, retries) {
+          to_retry.push(index)
+        }
       }
     }
+
+    for index in to_retry { pool.ask_again(@job(index)) }
   }
+}
+
+// Returns true if the request should be tried again. Either way, it keeps its place.
+fn Dispatcher.count_failure(edit self, index: Size, problem: Str, retries: Int) -> Bool {
+  @failure_counts.get_or_insert(index, 0) += 1
+  should_retry = @failure_counts[index] <= retries
+  if not should_retry { @abandoned[index] = problem }
+
+  id = @registry.schedule.requests[index].id
+  next_step: LogLine = if should_retry { "trying again" } else { "giving up" }
+  Log.line("lanes: request {id}: {system.unquoted_line(problem)}; {next_step}")
+  should_retry
 }
 
 fn Dispatcher.job(self, index: Size) -> Job {

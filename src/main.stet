@@ -15,6 +15,8 @@ data Options {
   university: cli.File,  // the students, classes and rosters, as JSON
   requests: cli.File,    // a JSON request on each line, in arrival order
   checkers: Count = 4,   // how many checkers to run at once
+  retries: Retries = 2,  // how many more tries a request gets if its checker fails
+  timeout: Timeout?,     // how long a checker may take over one request, as in 30s
   checker: cli.Setting,  // the program that judges requests
   arguments: cli.Rest,   // its arguments
 }
@@ -23,11 +25,15 @@ Options is cli.Cli {
   university as "-u --university FILE"
   requests as "-r --requests FILE"
   checkers as "-j --checkers N"
+  retries as "--retries N"
+  timeout as "--timeout DURATION"
   checker as "CHECKER"
   arguments as "ARGUMENT"
 }
 
-type Count = Size where it >= 1, "must be at least 1"
+type Count = Int where it >= 1
+type Retries = Int where it >= 0
+type Timeout = Duration where it > 0s, "must be more than 0s"
 
 data BadInput { message: Text }
 
@@ -69,7 +75,13 @@ fn main() -> u8 {
   }
 
   command = exec.any_program(options.checker.setting(), options.arguments.texts())
-  run.run(checkers.Options { command, max_checkers: options.checkers }) catch e {
+  pool = checkers.Options {
+    command,
+    max_checkers: options.checkers,
+    timeout: options.timeout else forever,
+  }
+
+  run.run(pool, options.retries) catch e {
     Log.line("lanes: can't start {options.checker.text()}: {system.unquoted_line(e.reason)}")
   }
 

@@ -6,10 +6,10 @@ import tasks
 import server/scenarios { CommandResult, run_command, write_file }
 import ./protocol { Answer, Question }
 import ./requests { Request }
-import ./samples { Class, Sample, Seats, Student, allows, one_at_a_time, roster_in, to_requests }
+import ./samples { Class, Sample, Seats, allows, one_at_a_time, roster_in, to_requests }
 
 // What the checker does about a request, besides applying `samples.allows`.
-type Quirk = sleeps(Duration) | crashes
+type Quirk = sleeps(Duration) | crashes | babbles | quits_afterward
 
 shared port Lab = LabState { plan, begin, record, events }
 
@@ -32,9 +32,12 @@ fn checker(_name: Str) -> u8 {
   var reader = io.stdin()
   while (reader.read_line() catch _ { return 1 }) is some(line) {
     question = json.decode<Question>(line) catch e { panic("a bad question: {e}") }
-    match Lab.begin(question.id) {
+    quirk = Lab.begin(question.id)
+    match quirk {
       :sleeps(time) => { _ = tasks.sleep(time) }
       :crashes => return 9
+      :babbles => io.write_stdout("thinking\n") catch _ { return 1 }
+      :quits_afterward => {}
     }
 
     request = Request {
@@ -48,6 +51,7 @@ fn checker(_name: Str) -> u8 {
     Lab.record("answer {question.id}")
     answer = Answer { id: question.id, approved, reason: if approved { none } else { "no room" } }
     io.write_stdout(json.encode(answer) + "\n") catch _ { return 1 }
+    if quirk is :quits_afterward { break }
   }
 
   0
@@ -124,14 +128,75 @@ test "one checker takes the longest chain first" with scenarios, Lab = LabState 
   })
 }
 
-test "a crash doesn't give the seat to a later request" with scenarios, Lab = LabState {} {
-  Lab.plan("1", :crashes)
+test "a request keeps its place while it's tried again" with scenarios, Lab = LabState {} {
+  quirk: Quirk = each(:crashes, :babbles, :sleeps(1h))
+  for _ in 0..2 { Lab.plan("1", quirk) }
+  with_requests(last_seat, () => {
+    result = lanes("--timeout 10s")
+    expect result.exit_code == 0 and result.stderr.count("; trying again\n") == 2
+    expect report_of(result).outcomes() == "approved, approved, denied, approved"
+    expect Lab.events().last_items(4) == ["ask 1", "answer 1", "ask 2", "answer 2"]
+  })
+}
+
+test "giving up on a request doesn't give its seat to a later one"
+    with scenarios, Lab = LabState {} {
+  for _ in 0..3 { Lab.plan("1", :crashes) }
   with_requests(last_seat, () => {
     result = lanes()
     expect result.exit_code == 1 and not Lab.events().has("ask 2")
+    expect result.stderr.contains("lanes: request 1: the checker exited with code 9; giving up\n")
     expect report_of(result).outcomes()
       == "approved, the checker exited with code 9, held behind 1, approved"
     expect report_of(result).rosters["art"] == ["ann"]
+  })
+}
+
+test "with no retries, a request is asked about once" with scenarios, Lab = LabState {} {
+  Lab.plan("0", :crashes)
+  with_requests([:add(:ann, :art)], () => {
+    expect lanes("--retries 0").exit_code == 1 and Lab.events() == ["ask 0"]
+  })
+}
+
+test "a checker may exit after each answer" with scenarios, Lab = LabState {} {
+  for id in 0..4 { Lab.plan("{id}", :quits_afterward) }
+  with_requests(last_seat, () => {
+    expect report_of(lanes("--retries 1")).outcomes() == "approved, approved, denied, approved"
+  })
+}
+
+// How a try goes. Each kind of failure is here, and answers that overtake each other.
+table Try | quirk: Quirk {
+  quick   | :sleeps(1ms)
+  slow    | :sleeps(5s)
+  hang    | :sleeps(1h)
+  crash   | :crashes
+  babble  | :babbles
+  quit    | :quits_afterward
+}
+
+type Batch = List<(Sample, Try, Try)> where it.size <= 12
+type PoolSize = Int where 1 <= it <= 4
+
+test "whatever the checkers do, the report matches one at a time" (batch: Batch, size: PoolSize)
+    with scenarios, Lab = LabState {} {
+  for index, (_, first, second) in batch {
+    for attempt in [first, second] { Lab.plan("{index}", attempt.quirk) }
+  }
+
+  samples = batch.map(item => item.0)
+  var seats: Seats = []
+  approvals = one_at_a_time(edit seats, to_requests(samples))
+  with_requests(samples, () => {
+    // Besides its own two failures, a request may meet a checker that's on its way out.
+    result = lanes("-j {size} --timeout 10s --retries 3")
+    expect result.exit_code == 0
+    expect report_of(result).outcomes()
+      == approvals.map(yes => if yes { "approved" } else { "denied" }).join(", ")
+    for class in Class.all {
+      expect report_of(result).rosters[class.name] == roster_in(seats, class.name)
+    }
   })
 }
 
@@ -153,7 +218,7 @@ test "a checker that can't start decides nothing" with scenarios, Lab = LabState
 
 test "bad input is refused before any checker starts" with scenarios, Lab = LabState {} {
   with_requests(last_seat, () => {
-    expect lanes("-j 0").exit_code == 2
+    for option in ["-j 0", "--retries -1", "--timeout 0s"] { expect lanes(option).exit_code == 2 }
     expect run_command("-u x -r r checker")
       == CommandResult { exit_code: 2, stderr: "lanes: x: no such file or folder\n" }
     write_file("r", "\n" + `{"id": "a", "student": "zed", "add": "art"}`)

@@ -21,6 +21,8 @@ expect 0 '"bio":["ann"]' -u u -r r sh -c "$approve"
 expect 0 '"bio":["ann"]' -u u -r /dev/stdin sh -c "$approve" < r
 expect 1 'exited with code 7' -u u -r r sh -c 'read -r line; exit 7'
 expect 1 'killed by signal 9' -u u -r r sh -c 'read -r line; kill -9 $$'
+expect 1 'took too long' -u u -r r --timeout 100ms sleep 60
+expect 0 'trying again' -u u -r r sh -c "if mkdir crashed; then exit 1; fi; $approve"
 expect 1 'gave a bad answer' -u u -r r yes
 expect 1 "can't start ./missing" -u u -r r ./missing
 expect 1 "can't start ./u" -u u -r r ./u
