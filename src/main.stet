@@ -4,7 +4,9 @@
 import cli
 import exec
 import io
+import sockets
 import system
+import tasks
 import ./checkers
 import ./dispatcher { Dispatcher }
 import ./input
@@ -57,6 +59,20 @@ fn load(options: Options) -> Dispatcher {
   Dispatcher.new(university, requests)
 }
 
+fn check_requests(edit run: Dispatcher, options: Options) {
+  command = exec.any_program(options.checker.setting(), options.arguments.texts())
+  pool = checkers.Options {
+    command,
+    max_checkers: options.checkers,
+    timeout: options.timeout else forever,
+  }
+
+  run.run(pool, options.retries) catch e {
+    if tasks.is_canceled() { return }  // A signal interrupted the start.
+    Log.line("lanes: can't start {options.checker.text()}: {system.unquoted_line(e.reason)}")
+  }
+}
+
 // Prints the report, and returns the exit code.
 fn finish(run: Dispatcher) -> u8 {
   io.write_stdout(report.render(run)) catch e {
@@ -74,16 +90,12 @@ fn main() -> u8 {
     return io.report(2, "lanes: {system.unquoted_line(e.message)}")
   }
 
-  command = exec.any_program(options.checker.setting(), options.arguments.texts())
-  pool = checkers.Options {
-    command,
-    max_checkers: options.checkers,
-    timeout: options.timeout else forever,
-  }
+  // A signal cancels the work, and the decisions that were made by then are still reported.
+  (_, received) = sockets.until_signal([:int, :term, :hup], checkers.grace + 15s, () => {
+    check_requests(edit run, options)
+  })
 
-  run.run(pool, options.retries) catch e {
-    Log.line("lanes: can't start {options.checker.text()}: {system.unquoted_line(e.reason)}")
-  }
-
-  finish(run)
+  exit_code = finish(run)
+  if received is some(signal) { Signals.exit_with_signal(signal) }
+  exit_code
 }

@@ -3,7 +3,7 @@ import exec
 import io
 import json { Json }
 import tasks
-import server/scenarios { CommandResult, run_command, write_file }
+import server/scenarios { CommandResult, run_command, start_command, write_file }
 import ./protocol { Answer, Question }
 import ./requests { Request }
 import ./samples { Class, Sample, Seats, allows, one_at_a_time, roster_in, to_requests }
@@ -197,6 +197,19 @@ test "whatever the checkers do, the report matches one at a time" (batch: Batch,
     for class in Class.all {
       expect report_of(result).rosters[class.name] == roster_in(seats, class.name)
     }
+  })
+}
+
+test "a signal stops the run, and what was decided is reported" with scenarios, Lab = LabState {} {
+  Lab.plan("1", :sleeps(1h))
+  with_requests(last_seat, () => {
+    process = start_command("-u u -r r checker")
+    scenarios.wait(1m)
+    process.signal(:term)
+    expect process.wait_for_exit(10s) == 143
+    report = report_of(CommandResult { stdout: process.stdout() })
+    expect report.outcomes() == "approved, the run stopped early, held behind 1, approved"
+    expect report.rosters["art"] == ["ann"]
   })
 }
 
