@@ -6,12 +6,14 @@ import ./input { Catalog, University }
 import ./protocol
 import ./registry { Registry }
 import ./requests { Request }
+import ./waiting { Check }
 
 pub type Dispatcher {
   pub readonly catalog: Catalog,
   pub readonly registry: Registry,
   // The requests that were given up on, each with its last failure. They stay in their lanes.
   pub readonly abandoned: Map<Size, Text> = Map(),
+  pub readonly checks: Map<Size, Check> = Map(),
   failure_counts: Map<Size, Int> = Map(),
 }
 
@@ -33,14 +35,21 @@ pub fn Dispatcher.run(edit self, options: checkers.Options, retries: Int) {
 
 fn Dispatcher.dispatch(edit self, edit pool: Checkers, retries: Int) {
   while not tasks.is_canceled() {
-    while pool.has_room() and @registry.start_next() is some(index) { pool.ask(@job(index)) }
+    while pool.has_room() and @registry.start_next() is some(index) {
+      @checks[index] = Check { started: Clock.monotonic() }
+      pool.ask(@job(index))
+    }
+
     if pool.are_idle() { return }
 
     // Every reply is recorded before any checker is started, since a start can fail.
     var to_retry = List<Size>()
     for reply in pool.wait() {
       match reply {
-        :answered(index, verdict) => @registry.decide(index, verdict)
+        :answered(index, verdict) => {
+          @registry.decide(index, verdict)
+          @checks[index].decided = Clock.monotonic()
+        }
         :failed(index, problem) => if @count_failure(index, problem, retries) {
           to_retry.push(index)
         }

@@ -19,6 +19,7 @@ data Options {
   checkers: Count = 4,   // how many checkers to run at once
   retries: Retries = 2,  // how many more tries a request gets if its checker fails
   timeout: Timeout?,     // how long a checker may take over one request, as in 30s
+  top: Count = 10,       // how many of the classes that caused the most waiting to list
   checker: cli.Setting,  // the program that judges requests
   arguments: cli.Rest,   // its arguments
 }
@@ -29,6 +30,7 @@ Options is cli.Cli {
   checkers as "-j --checkers N"
   retries as "--retries N"
   timeout as "--timeout DURATION"
+  top as "--top N"
   checker as "CHECKER"
   arguments as "ARGUMENT"
 }
@@ -74,8 +76,8 @@ fn check_requests(edit run: Dispatcher, options: Options) {
 }
 
 // Prints the report, and returns the exit code.
-fn finish(run: Dispatcher) -> u8 {
-  io.write_stdout(report.render(run)) catch e {
+fn finish(run: Dispatcher, top: Int) -> u8 {
+  io.write_stdout(report.render(run, top)) catch e {
     return io.report(3, "lanes: the report is incomplete: {e}")
   }
 
@@ -95,7 +97,7 @@ fn main() -> u8 {
     check_requests(edit run, options)
   })
 
-  exit_code = finish(run)
+  exit_code = finish(run, options.top)
   if received is some(signal) { Signals.exit_with_signal(signal) }
   exit_code
 }

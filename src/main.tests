@@ -2,6 +2,7 @@
 import exec
 import io
 import json { Json }
+import sim
 import tasks
 import server/scenarios { CommandResult, run_command, start_command, write_file }
 import ./protocol { Answer, Question }
@@ -89,6 +90,7 @@ const last_seat: List<Sample> = [
 ]
 
 test "the last seat goes to the earlier request" with scenarios, Lab = LabState {} {
+  sim.set_max_delay(0ms)
   with_requests(last_seat, () => {
     expect lanes() == CommandResult {
       stdout: """
@@ -104,7 +106,10 @@ test "the last seat goes to the earlier request" with scenarios, Lab = LabState 
             "bio":["di"],
             "chem":[],
             "drama":[]
-          }
+          },
+          "bottlenecks": [
+            \{"class":"art","waiting_ms":3000,"requests_held":2}
+          ]
         }
 
         """,
@@ -210,6 +215,14 @@ test "a signal stops the run, and what was decided is reported" with scenarios, 
     report = report_of(CommandResult { stdout: process.stdout() })
     expect report.outcomes() == "approved, the run stopped early, held behind 1, approved"
     expect report.rosters["art"] == ["ann"]
+  })
+}
+
+test "the class with the slowest queue is listed first" with scenarios, Lab = LabState {} {
+  Lab.plan("2", :sleeps(5s))
+  with_requests([:add(:ann, :art), :add(:bo, :art), :add(:cy, :bio), :add(:di, :bio)], () => {
+    output = lanes("--top 1").stdout
+    expect output.contains(`{"class":"bio",`) and not output.contains(`{"class":"art",`)
   })
 }
 

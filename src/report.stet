@@ -1,18 +1,35 @@
-// The output: one JSON object, with a line for each decision and each roster.
+// The output: one JSON object, with a line for each decision, roster and cause of waiting.
 import json { Json }
 import ./dispatcher { Dispatcher }
+import ./waiting
 
 type Outcome = approved | denied | undecided
 
 data Entry is Json { id: Text, outcome: Outcome, reason: Text? = none }
+data Bottleneck is Json { class: Text, waiting_ms: Int, requests_held: Int }
 
-pub fn render(run: Dispatcher) -> Text {
+// `top` is how many of the classes that caused waiting to list.
+pub fn render(run: Dispatcher, top: Int) -> Text {
   decisions = List.filled_by(run.registry.decisions.size, index => json.encode(entry(run, index)))
   rosters = run.catalog.classes.map((class, _) => {
     "{json.quote(class)}:{json.encode(run.registry.enrollment.roster(class))}"
   })
 
-  sections = [section("decisions", "[", decisions, "]"), section("rosters", "\{", rosters, "}")]
+  schedule = run.registry.schedule
+  causes = waiting.rank_classes(schedule.requests, schedule.blockers, run.checks)
+  bottlenecks = causes.first_items(top).map(cause => {
+    json.encode(Bottleneck {
+      class: cause.class,
+      waiting_ms: cause.waiting.ms(),
+      requests_held: cause.requests_held,
+    })
+  })
+
+  sections = [
+    section("decisions", "[", decisions, "]"),
+    section("rosters", "\{", rosters, "}"),
+    section("bottlenecks", "[", bottlenecks, "]"),
+  ]
   "\{\n{sections.join(",\n")}\n}\n"
 }
 
