@@ -13,7 +13,8 @@ pub const grace = 2s
 pub data Options { command: Command, max_checkers: Int, timeout: Duration = forever }
 
 // Every job gets one reply. A checker that failed is gone by then, with all that it started.
-pub type Reply = answered(Size, Decision) | failed(Size, Text)
+pub data Reply { index: Size, outcome: Outcome }
+pub type Outcome = answered(Decision) | failed(Text)
 
 pub data Job { index: Size, id: Text, question: Text }
 pub data CannotStart { reason: Text }
@@ -156,7 +157,7 @@ fn Checkers.handle_output(edit self, key: Int, take bytes: List<u8>) {
           return @dismiss(key, "gave a bad answer ({e.problem})")
         }
 
-        @replies.push_back(:answered(index, decision))
+        @replies.push_back(Reply { index, outcome: :answered(decision) })
         checker.state = :idle
         @processes.set_time_limit(key, forever)
       }
@@ -180,7 +181,7 @@ fn Checkers.handle_exit(edit self, key: Int, status: exec.ExitStatus) {
 // The reply that's owed for a checker that went wrong in this state, if any is.
 fn failure(state: State, problem: Str) -> Reply? {
   match state {
-    :busy(index, _, _) => :failed(index, "the checker {problem}")
+    :busy(index, _, _) => Reply { index, outcome: :failed("the checker {problem}") }
     :stopping(reply) => reply
     :idle => {
       Log.line("lanes: an idle checker {system.unquoted_line(problem)}")

@@ -39,7 +39,8 @@ test "a checker is kept for the next job, and its answer may come in pieces" {
   for index in 0..2 {
     checkers.ask(job(index))
     expect not checkers.has_room()
-    expect checkers.collect() == [:answered(index, approved)] and checkers.has_room()
+    expect checkers.collect() == [Reply { index, outcome: :answered(approved) }]
+      and checkers.has_room()
   }
 
   checkers.shut_down()
@@ -55,7 +56,8 @@ test "each way of failing is a failure of the checker's job" {
   )
   var checkers = checkers_that([:read_until("\n"), last_step])
   checkers.ask(job(0))
-  expect checkers.collect() == [:failed(0, "the checker {problem}")] and checkers.has_room()
+  expect checkers.collect() == [Reply { index: 0, outcome: :failed("the checker {problem}") }]
+    and checkers.has_room()
 }
 
 test "an answer that comes after the timeout's signal doesn't count" {
@@ -63,13 +65,13 @@ test "an answer that comes after the timeout's signal doesn't count" {
   steps: List<ScriptStep> = [:read_until("\n"), :sleep(61s), :stdout(approval(0)), :sleep(1h)]
   Exec.register("checker", Script { steps, ignores_signals: true })
   checkers.ask(job(0))
-  expect checkers.collect() == [:failed(0, "the checker took too long")]
+  expect checkers.collect() == [Reply { index: 0, outcome: :failed("the checker took too long") }]
 }
 
 test "a checker that answers twice is dismissed, and its first answer stands" {
   var checkers = checkers_that([:read_until("\n"), :stdout(approval(0) + approval(1)), :sleep(1h)])
   checkers.ask(job(0))
-  expect checkers.collect() == [:answered(0, approved)]
+  expect checkers.collect() == [Reply { index: 0, outcome: :answered(approved) }]
   expect Exec.signals.has(:term) and Log.lines.size == 1
 }
 

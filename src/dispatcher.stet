@@ -1,19 +1,20 @@
 // The event loop, which gives requests to checkers and records what they decide.
 import system
 import tasks
-import ./checkers { Checkers, Job }
+import ./checkers { Checkers, Job, Reply }
 import ./input { Catalog, University }
 import ./protocol
 import ./registry { Registry }
 import ./requests { Request }
-import ./waiting { Check }
 
 pub type Dispatcher {
   pub readonly catalog: Catalog,
   pub readonly registry: Registry,
   // The requests that were given up on, each with its last failure. They stay in their lanes.
   pub readonly abandoned: Map<Size, Text> = Map(),
-  pub readonly checks: Map<Size, Check> = Map(),
+  // The time from when each request was first sent to a checker until its latest reply.
+  pub readonly check_times: Map<Size, Duration> = Map(),
+  start_times: Map<Size, MonotonicTime> = Map(),
   failure_counts: Map<Size, Int> = Map(),
 }
 
@@ -36,7 +37,7 @@ pub fn Dispatcher.run(edit self, options: checkers.Options, retries: Int) {
 fn Dispatcher.dispatch(edit self, edit pool: Checkers, retries: Int) {
   while not tasks.is_canceled() {
     while pool.has_room() and @registry.start_next() is some(index) {
-      @checks[index] = Check { started: Clock.monotonic() }
+      @start_times[index] = Clock.monotonic()
       pool.ask(@job(index))
     }
 
@@ -44,15 +45,11 @@ fn Dispatcher.dispatch(edit self, edit pool: Checkers, retries: Int) {
 
     // Every reply is recorded before any checker is started, since a start can fail.
     var to_retry = List<Size>()
-    for reply in pool.wait() {
-      match reply {
-        :answered(index, verdict) => {
-          @registry.decide(index, verdict)
-          @checks[index].decided = Clock.monotonic()
-        }
-        :failed(index, problem) => if @count_failure(index, problem, retries) {
-          to_retry.push(index)
-        }
+    for Reply { index, outcome } in pool.wait() {
+      @check_times[index] = Clock.monotonic() - @start_times[index]
+      match outcome {
+        :answered(verdict) => @registry.decide(index, verdict)
+        :failed(problem) => if @count_failure(index, problem, retries) { to_retry.push(index) }
       }
     }
 

@@ -15,8 +15,7 @@ pub fn render(run: Dispatcher, top: Int) -> Text {
     "{json.quote(class)}:{json.encode(run.registry.enrollment.roster(class))}"
   })
 
-  schedule = run.registry.schedule
-  causes = waiting.rank_classes(schedule.requests, schedule.blockers, run.checks)
+  causes = waiting.rank_classes(run.registry.schedule.requests, run.check_times)
   bottlenecks = causes.first_items(top).map(cause => {
     json.encode(Bottleneck {
       class: cause.class,

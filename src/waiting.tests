@@ -1,52 +1,40 @@
-import ./links
 import ./samples { Sample, to_requests }
 
-// Each row has a request, and the seconds at which it started and was decided. The requests in
-// `never_started` come after those.
-fn ranking(rows: [(Sample, Int, Int)], never_started: [Sample] = []) -> Text {
-  requests = to_requests(rows.map(row => row.0) + never_started)
-  zero = Clock.monotonic()
-  var checks = Map<Size, Check>()
-  for index, (_, start, end) in rows {
-    checks[index] = Check { started: zero + 1s * start, decided: zero + 1s * end }
-  }
+// Each row has a request, and the seconds that its check took. The unchecked requests come last.
+fn ranking(rows: [(Sample, Int)], unchecked: [Sample] = []) -> Text {
+  var check_times = Map<Size, Duration>()
+  for index, (_, seconds) in rows { check_times[index] = 1s * seconds }
 
-  rank_classes(requests, links.find_blockers(requests), checks)
+  rank_classes(to_requests(rows.map(row => row.0) + unchecked), check_times)
     .map(cause => "{cause.class} {cause.waiting} {cause.requests_held}")
     .join(", ")
 }
 
-test "a check is charged once for each request that waited through it" {
-  expect ranking([(:add(:ann, :art), 0, 1), (:add(:bo, :art), 1, 3), (:add(:cy, :art), 3, 9)])
-    == "art 4s 2"
+test "a check is charged once for each request that's queued behind it" {
+  expect ranking([(:add(:ann, :art), 1), (:add(:bo, :art), 2), (:add(:cy, :art), 6)]) == "art 4s 2"
 }
 
 test "a quiet class isn't blamed for a wait that it passed on" {
-  expect ranking([
-    (:add(:ann, :chem), 0, 20),
-    (:swap(:bo, :bio, :chem), 20, 21),
-    (:add(:cy, :bio), 21, 22),
-  ]) == "chem 40s 1, bio 1s 1"
+  expect ranking([(:add(:ann, :chem), 20), (:swap(:bo, :bio, :chem), 1), (:add(:cy, :bio), 1)])
+    == "chem 20s 1, bio 1s 1"
 }
 
-test "a swap's wait is charged to the class that let it go last" {
-  expect ranking([
-    (:add(:ann, :art), 0, 5),
-    (:add(:bo, :bio), 0, 2),
-    (:swap(:cy, :art, :bio), 5, 6),
-  ]) == "art 5s 1"
+test "one slow check at the start doesn't put a quiet class above a busy one" {
+  busy = List<(Sample, Int)>.filled(5, (:add(:cy, :art), 1))
+  expect ranking([(:add(:ann, :bio), 9), (:swap(:bo, :bio, :art), 1)] + busy)
+    == "art 15s 5, bio 9s 1"
 }
 
 test "two shared classes are both charged, and ties go by name" {
-  expect ranking([(:swap(:ann, :art, :bio), 0, 3), (:swap(:bo, :bio, :art), 3, 4)])
+  expect ranking([(:swap(:ann, :art, :bio), 3), (:swap(:bo, :bio, :art), 1)])
     == "art 3s 1, bio 3s 1"
 }
 
-test "no class is charged for a wait on the same student, or for a free checker" {
-  expect ranking([(:add(:ann, :art), 0, 1), (:drop(:ann, :art), 1, 2)]) == ""
-  expect ranking([(:add(:ann, :art), 10, 11), (:add(:bo, :art), 30, 31)]) == "art 1s 1"
+test "no class is charged for a wait on just the student" {
+  expect ranking([(:add(:ann, :art), 1), (:add(:ann, :bio), 1)]) == ""
 }
 
-test "a request that never started doesn't count" {
-  expect ranking([(:add(:ann, :art), 0, 1)], [:add(:bo, :art)]) == ""
+test "a request that was never checked has waited, and has held up nothing" {
+  expect ranking([(:add(:ann, :art), 1)], [:add(:bo, :art), :add(:cy, :bio), :add(:di, :bio)])
+    == "art 1s 1"
 }
