@@ -253,3 +253,22 @@ test "bad input is refused before any checker starts" with scenarios, Lab = LabS
     expect Exec.calls.is_empty()
   })
 }
+
+test "whatever fails on the machine, nobody jumps the queue" with scenarios, Lab = LabState {} {
+  Lab.plan("1", :crashes)
+  with_requests(last_seat, () => {
+    result = simulate(() => lanes("--timeout 1m"))
+    if result.stdout.is_empty() {
+      expect result.exit_code != 0
+      return
+    }
+
+    // The queue for art may have stopped anywhere, but what was decided is the front of it.
+    report = report_of(result)
+    art = report.decisions[..3].map(entry => entry.outcome)
+    decided = art.count(outcome => outcome != "undecided")
+    expect art[..decided].join(" ") == ["approved", "approved", "denied"][..decided].join(" ")
+    expect report.rosters["art"].join(" ") == ["ann", "bo"].first_items(decided).join(" ")
+    expect (result.exit_code == 0) == report.decisions.all(entry => entry.outcome != "undecided")
+  })
+}
