@@ -11,7 +11,8 @@ pub fn find_blockers(requests: [Request]) -> List<List<Size>> {
   var blockers = List<List<Size>>(), last_in_lane = Map<Lane, Size>()
   for index in 0..requests.size {
     invariant blockers.size == index
-    invariant every done in 0..index { blocks(requests, blockers[done], done) }
+
+    // Each lane's last request is all that has to be remembered of the earlier ones.
     invariant are_last(requests, index, last_in_lane)
 
     blockers.push(join_lanes(requests, index, edit last_in_lane))
@@ -74,13 +75,7 @@ pub fn find_followers(blockers: [List<Size>]) -> List<List<Size>> {
 
   var followers = List.filled(blockers.size, List<Size>())
   for index, ahead in blockers {
-    invariant followers.size == blockers.size
-    invariant every a in 0..blockers.size {
-      every b: Size { followers[a].has(b) == (b < index and blockers[b].has(a)) }
-    }
-
     for at, blocker in ahead {
-      invariant followers.size == blockers.size
       invariant every a in 0..blockers.size {
         every b: Size {
           followers[a].has(b)

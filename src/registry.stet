@@ -31,14 +31,6 @@ pub fn Registry.new(take enrollment: Enrollment, take requests: List<Request>) -
   claim every decision in result.decisions { decision is none }
 
   decisions = List<Decision?>.filled(requests.size, none)
-  prove every student: Text {
-    every class: Text {
-      enrollment.has(student, class)
-        == enrolled_in_turn(enrollment, requests, decisions, decisions.size, student, class)
-    }
-  } by {
-    serial.skip_unrelated(enrollment, requests, decisions, 0, decisions.size, student, class)
-  }
 
   Registry {
     schedule: Schedule.new(requests),

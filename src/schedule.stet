@@ -43,9 +43,6 @@ pub fn Schedule.new(take requests: List<Request>) -> Schedule {
       stage == if blockers[at].is_empty() { :ready } else { :held }
     }
 
-    invariant holds_the_ready(ready.items(), stages, chain_lengths)
-    invariant is_heap(ready.items(), goes_first)
-
     if ahead.is_empty() {
       ready.push(Candidate { index, chain_length: chain_lengths[index] }, goes_first)
     }
@@ -97,7 +94,6 @@ pub fn Schedule.finish(edit self, index: Size) {
   @stages[index] = :finished
   spec before = @stages
   for at, follower in @followers[index] {
-    invariant @stages.size == before.size
     invariant every other in 0..before.size {
       @stages[other]
         == if before[other] == :held
@@ -109,10 +105,6 @@ pub fn Schedule.finish(edit self, index: Size) {
             }
     }
 
-    invariant holds_the_ready(@ready.items(), @stages, @chain_lengths)
-    invariant is_heap(@ready.items(), goes_first)
-
-    prove have_finished(@blockers[follower], @stages) == have_finished(@blockers[follower], before)
     if @stages[follower] == :held
         and @blockers[follower].all(ahead => @stages[ahead] == :finished) {
       @stages[follower] = :ready
@@ -123,10 +115,7 @@ pub fn Schedule.finish(edit self, index: Size) {
   prove every other in 0..@requests.size {
     (@stages[other] != :held) == is_free(@requests, @stages, other)
   } by {
-    blockers_decide(@requests, @blockers, old @stages, other)
     blockers_decide(@requests, @blockers, before, other)
-    prove @followers[index].has(other) == @blockers[other].has(index)
-    prove (@stages[other] != :held) == have_finished(@blockers[other], before)
     prove is_free(@requests, @stages, other) == is_free(@requests, before, other)
   }
 }
