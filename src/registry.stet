@@ -46,6 +46,13 @@ pub fn Registry.start_next(edit self) -> Size? {
     and @schedule.requests == old @schedule.requests
     and @decisions == old @decisions
 
+  // A request that's free to go isn't held back, and none is handed out while it's being checked.
+  claim (result is none) == not (old @schedule.stages).has(:ready)
+  claim if result is some(index) {
+    (old @schedule.stages)[index] == :ready
+      and @schedule.stages == (old @schedule.stages).with_item_at(index, :started)
+  }
+
   // Nobody jumps the queue.
   claim if result is some(index) {
     every earlier in 0..index {

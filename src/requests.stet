@@ -13,8 +13,6 @@ pub Request is Json
 // Requests queue up in a lane for each student and a lane for each class.
 pub type Lane = student(Text) | class(Text)
 
-pub fn Request.names_class(self, class: Str) -> Bool { @drop == class or @add == class }
-
 pub fn Request.classes(self) -> List<Text> {
   var classes = List<Text>()
   if @drop is some(class) { classes.push(class) }
