@@ -19,3 +19,20 @@
 4. A request is held back only by an earlier undecided one that shares its student or a class. Of
    those that are free to go, the one at the head of the longest chain goes first.
 5. No request is lost or decided twice, and a checker's failure is never taken for a decision.
+
+## Other rules
+- Any mistake in the input refuses the whole batch before a checker starts, with exit code 2. That
+  includes an unknown student, class or field, a repeated id, and a swap of a class for itself.
+- Blank lines among the requests are skipped, and a null `add` or `drop` counts as left out.
+- Names are compared exactly. Rosters and a student's classes are sorted by name, byte by byte.
+- A question has no rosters for the student's other classes, since those depend on timing.
+- Checkers are started only as they're needed. They share the dispatcher's standard error.
+- If a checker can't be started at all, as when it's missing or too many files are open, the run
+  stops and reports what was decided.
+- A checker that exits between requests may cost the next request one of its tries.
+- An answer that comes after the timeout doesn't count.
+- At the end, a checker has 2 seconds to exit after its input closes. One that's stopped gets SIGTERM,
+  and SIGKILL 2 seconds later.
+- After a signal's report, the program ends by that signal. After SIGKILL there's no report, and
+  nothing has been saved.
+- A class that held up no request isn't listed as a bottleneck.

@@ -32,3 +32,7 @@ expect 0 usage --help
 code=0
 "$PROGRAM" -u u -r r sh -c "$approve" > /dev/full 2> out || code=$?
 test $code = 3
+
+example=$(dirname "$0")/../example
+expect 0 '"calculus":["ann"]' \
+  -u "$example/university.json" -r "$example/requests.jsonl" python3 "$example/checker.py"
