@@ -9,6 +9,8 @@
 - **What if the checker approves the impossible,** such as a swap out of a class that the student
   isn't in? Every request goes to the checker, but such a one is denied whatever the checker says.
 - **What is "waiting" that a class causes?** The spec gives no measure. README.md gives ours.
+- **How long may an answer be?** The spec gives no limit, but a line that never ends would use up the
+  memory. So it's 1 MiB, and `--max-answer` changes that.
 
 ## Rules that must always hold
 1. Nobody jumps the queue. A request isn't checked until every earlier one that shares its student
@@ -19,6 +21,7 @@
 4. A request is held back only by an earlier undecided one that shares its student or a class. Of
    those that are free to go, the one at the head of the longest chain goes first.
 5. No request is lost or decided twice, and a checker's failure is never taken for a decision.
+6. A checker that breaks down costs its request a try, and doesn't cost the run its report.
 
 ## Other rules
 - Any mistake in the input refuses the whole batch before a checker starts, with exit code 2. That

@@ -14,6 +14,7 @@ the rest, those that unblock the longest chains go first. It runs on Linux.
 | `-j`, `--checkers N` | How many checkers to run at once, 4 by default |
 | `--retries N` | How many more tries a request gets if its checker fails, 2 by default |
 | `--timeout DURATION` | How long one try may take, as in `30s`, including a new checker's start-up. There's no limit by default |
+| `--max-answer BYTES` | How long a checker's line may be, with its line ending. It's 1048576 (1 MiB) by default |
 | `--top N` | How many classes to list as bottlenecks, 10 by default |
 
 It exits with 0 if every request was decided, 1 if some weren't, 2 for a bad option or input, and 3
@@ -40,9 +41,10 @@ It answers with one whole line, flushes its output, and reads the next. `reason`
 
     {"id": "r3", "approved": false, "reason": "drama is full"}
 
-If it exits, times out or writes anything else, it's stopped along with whatever it started, and the
-request goes to a new checker. So asking twice has to be harmless. Once its retries are used up, the
-request stays undecided, and so does everything that's held behind it. The rest carry on.
+If it exits, times out, writes too long a line or writes anything else, it's stopped along with
+whatever it started, and the request goes to a new checker. So asking twice has to be harmless. Once
+its retries are used up, the request stays undecided, and so does everything that's held behind it.
+The rest carry on.
 
 ## Output
 One JSON object, on standard output. It's also printed after Ctrl-C, SIGTERM or SIGHUP.

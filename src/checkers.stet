@@ -10,7 +10,13 @@ import ./registry { Decision }
 // How long a checker has to exit, once its input has closed or it has been sent SIGTERM.
 pub const grace = 2s
 
-pub data Options { command: Command, max_checkers: Int, timeout: Duration = forever }
+pub data Options {
+  command: Command,
+  max_checkers: Int,
+  timeout: Duration = forever,
+  // A line is held in memory until it ends, so without a limit one checker could use it all.
+  max_answer_bytes: Size,
+}
 
 // Every job gets one reply. A checker that failed is gone by then, with all that it started.
 pub data Reply { index: Size, outcome: Outcome }
@@ -124,7 +130,8 @@ fn Checkers.start(edit self) -> Int {
     panic("a key is only used once")
   }
 
-  @checkers[key] = Checker { state: :idle, output: LineReader.new(system.no_limit) }
+  output = LineReader.new_fail_fast(@options.max_answer_bytes)
+  @checkers[key] = Checker { state: :idle, output }
   key
 }
 
@@ -142,8 +149,10 @@ fn Checkers.handle_output(edit self, key: Int, take bytes: List<u8>) {
   var unread = bytes
   loop {
     edit checker = @checkers[key]
+    if checker.state is :stopping(_) { return }  // Nothing more that it writes is kept.
+
     has_line = checker.output.next_from_buffer(edit unread, false) catch _ {
-      panic("a line has no limit")
+      return @dismiss(key, "wrote a line of more than {@options.max_answer_bytes} bytes")
     }
 
     if not has_line { return }
@@ -161,8 +170,7 @@ fn Checkers.handle_output(edit self, key: Int, take bytes: List<u8>) {
         checker.state = :idle
         @processes.set_time_limit(key, forever)
       }
-      :idle => return @dismiss(key, "wrote a line that wasn't asked for")
-      :stopping(_) => return
+      else => return @dismiss(key, "wrote a line that wasn't asked for")
     }
   }
 }

@@ -8,7 +8,7 @@ const approved = Decision { is_approved: true }
 
 fn checkers_that(steps: [ScriptStep], max_checkers: Size = 1) -> Checkers {
   Exec.register("checker", Script { steps, code: 3 })
-  Checkers.new(Options { command: "checker", max_checkers, timeout: 1m })
+  Checkers.new(Options { command: "checker", max_checkers, timeout: 1m, max_answer_bytes: 100 })
 }
 
 fn job(index: Size) -> Job {
@@ -53,11 +53,38 @@ test "each way of failing is a failure of the checker's job" {
     (:stdout(approval(0).trim()), "exited with code 3"),
     (:sleep(1h), "took too long"),
     (:stdout(approval(7)), `gave a bad answer (it's for "r7")`),
+    (:stdout("x".repeat(200)), "wrote a line of more than 100 bytes"),
   )
   var checkers = checkers_that([:read_until("\n"), last_step])
   checkers.ask(job(0))
   expect checkers.collect() == [Reply { index: 0, outcome: :failed("the checker {problem}") }]
     and checkers.has_room()
+}
+
+test "an answer may be as long as the limit, counting its line ending" {
+  (size, outcome): (Size, Outcome) = each(
+    (100, :answered(approved)),
+    (101, :failed("the checker wrote a line of more than 100 bytes")),
+  )
+  line = approval(0).trim().pad_end(size - 1) + "\n"
+  var checkers = checkers_that([:read_until("\n"), :stdout(line), :read_to_end])
+  checkers.ask(job(0))
+  expect checkers.collect() == [Reply { index: 0, outcome }]
+}
+
+test "what a dismissed checker goes on to write doesn't count" {
+  var checkers = checkers_that([])
+  steps: List<ScriptStep> = [
+    :read_until("\n"),
+    :stdout(approval(7)),
+    :sleep(1s),
+    :stdout(approval(0) + "x".repeat(200)),
+    :sleep(1h),
+  ]
+  Exec.register("checker", Script { steps, ignores_signals: true })
+  checkers.ask(job(0))
+  problem = `the checker gave a bad answer (it's for "r7")`
+  expect checkers.collect() == [Reply { index: 0, outcome: :failed(problem) }]
 }
 
 test "an answer that comes after the timeout's signal doesn't count" {
@@ -84,6 +111,7 @@ test "a checker that doesn't exit at the end of its input is stopped" {
 }
 
 test "a missing program can't start" {
-  var checkers = Checkers.new(Options { command: "missing", max_checkers: 1 })
+  var checkers =
+    Checkers.new(Options { command: "missing", max_checkers: 1, max_answer_bytes: 100 })
   expect checkers.ask(job(0)) fails CannotStart { reason: "no such file or folder" }
 }

@@ -14,14 +14,15 @@ import ./report
 
 // Checks enrollment requests on several checker processes, with no queue jumping.
 data Options {
-  university: cli.File,  // the students, classes and rosters, as JSON
-  requests: cli.File,    // a JSON request on each line, in arrival order
-  checkers: Count = 4,   // how many checkers to run at once
-  retries: Retries = 2,  // how many more tries a request gets if its checker fails
-  timeout: Timeout?,     // how long a checker may take over one request, as in 30s
-  top: Count = 10,       // how many of the classes that caused the most waiting to list
-  checker: cli.Setting,  // the program that judges requests
-  arguments: cli.Rest,   // its arguments
+  university: cli.File,         // the students, classes and rosters, as JSON
+  requests: cli.File,           // a JSON request on each line, in arrival order
+  checkers: Count = 4,          // how many checkers to run at once
+  retries: Retries = 2,         // how many more tries a request gets if its checker fails
+  timeout: Timeout?,            // how long a checker may take over one request, as in 30s
+  max_answer: Bytes = 1 << 20,  // how long a checker's answer may be
+  top: Count = 10,              // how many of the classes that caused the most waiting to list
+  checker: cli.Setting,         // the program that judges requests
+  arguments: cli.Rest,          // its arguments
 }
 
 Options is cli.Cli {
@@ -30,12 +31,14 @@ Options is cli.Cli {
   checkers as "-j --checkers N"
   retries as "--retries N"
   timeout as "--timeout DURATION"
+  max_answer as "--max-answer BYTES"
   top as "--top N"
   checker as "CHECKER"
   arguments as "ARGUMENT"
 }
 
 type Count = Int where it >= 1
+type Bytes = Size where it >= 1
 type Retries = Int where it >= 0
 type Timeout = Duration where it > 0s, "must be more than 0s"
 
@@ -67,6 +70,7 @@ fn check_requests(edit run: Dispatcher, options: Options) {
     command,
     max_checkers: options.checkers,
     timeout: options.timeout else forever,
+    max_answer_bytes: options.max_answer,
   }
 
   run.run(pool, options.retries) catch e {

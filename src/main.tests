@@ -244,7 +244,10 @@ test "a checker that can't start decides nothing" with scenarios, Lab = LabState
 
 test "bad input is refused before any checker starts" with scenarios, Lab = LabState {} {
   with_requests(last_seat, () => {
-    for option in ["-j 0", "--retries -1", "--timeout 0s"] { expect lanes(option).exit_code == 2 }
+    for option in ["-j 0", "--retries -1", "--timeout 0s", "--max-answer 0"] {
+      expect lanes(option).exit_code == 2
+    }
+
     expect run_command("-u x -r r checker")
       == CommandResult { exit_code: 2, stderr: "lanes: x: no such file or folder\n" }
     write_file("r", "\n" + `{"id": "a", "student": "zed", "add": "art"}`)

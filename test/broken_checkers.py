@@ -1,0 +1,51 @@
+#!/usr/bin/env python3
+"""Checkers that answer one request and then break down, in ways that only real pipes show. With no
+--timeout, each run has to end, in little memory, with a report that keeps the first decision."""
+import json
+import os
+import resource
+import subprocess
+from concurrent.futures import ThreadPoolExecutor
+
+APPROVE_FIRST = """read -r line; echo '{"id": "r1", "approved": true}'"""
+TOO_LONG = "wrote a line of more than 1048576 bytes"
+
+# Each checker's script, and the failure that the second request has to end with.
+CASES = [
+    (f"{APPROVE_FIRST}; read -r line; cat /dev/zero", TOO_LONG),
+    # These go on writing for the whole of their grace period.
+    (f"trap '' TERM; {APPROVE_FIRST}; read -r line; cat /dev/zero", TOO_LONG),
+    (
+        f"""trap '' TERM; {APPROVE_FIRST}; read -r line; yes '{{"id": "x", "approved": true}}'""",
+        """gave a bad answer (it's for "x")""",
+    ),
+]
+
+
+def check(case):
+    script, problem = case
+    command = [os.environ["PROGRAM"], "-u", "u", "-r", "r", "--retries", "0", "sh", "-c", script]
+    run = subprocess.run(command, capture_output=True, text=True, timeout=30)
+    assert run.returncode == 1, (script, run)
+
+    report = json.loads(run.stdout)
+    assert report["decisions"] == [
+        {"id": "r1", "outcome": "approved"},
+        {"id": "r2", "outcome": "undecided", "reason": f"the checker {problem}"},
+        {"id": "r3", "outcome": "undecided", "reason": "held behind r2"},
+    ], (script, run)
+    assert report["rosters"] == {"art": ["ann"]}, (script, run)
+
+
+students = ["ann", "bo", "cy"]
+with open("u", "w") as file:
+    json.dump({"students": dict.fromkeys(students), "classes": {"art": None}}, file)
+with open("r", "w") as file:
+    for n, student in enumerate(students, 1):
+        print(json.dumps({"id": f"r{n}", "student": student, "add": "art"}), file=file)
+
+with ThreadPoolExecutor(len(CASES)) as pool:
+    list(pool.map(check, CASES))
+
+peak_kb = resource.getrusage(resource.RUSAGE_CHILDREN).ru_maxrss
+assert peak_kb < 200_000, f"a run used {peak_kb} KB"
