@@ -32,7 +32,9 @@
 - Checkers are started only as they're needed. They share the dispatcher's standard error.
 - If a checker can't be started at all, as when it's missing or too many files are open, the run
   stops and reports what was decided.
-- A checker that exits between requests may cost the next request one of its tries.
+- A checker that closes its output is stopped within a few seconds, and so is one that can't be sent
+  its question because it has closed its input. One that closes its input later may still answer.
+- A checker that exits or closes a pipe between requests may cost the next request one of its tries.
 - An answer that comes after the timeout doesn't count.
 - At the end, a checker has 2 seconds to exit after its input closes. One that's stopped gets SIGTERM,
   and SIGKILL 2 seconds later.

@@ -41,10 +41,11 @@ It answers with one whole line, flushes its output, and reads the next. `reason`
 
     {"id": "r3", "approved": false, "reason": "drama is full"}
 
-If it exits, times out, writes too long a line or writes anything else, it's stopped along with
-whatever it started, and the request goes to a new checker. So asking twice has to be harmless. Once
-its retries are used up, the request stays undecided, and so does everything that's held behind it.
-The rest carry on.
+If it exits, times out, closes its output, writes too long a line or writes anything else, it's
+stopped along with whatever it started, and the request goes to a new checker. So asking twice has to
+be harmless. Once its retries are used up, the request stays undecided, and so does everything that's
+held behind it. The rest carry on. A checker that's silent can't be told from a slow one, so only
+`--timeout` stops it.
 
 ## Output
 One JSON object, on standard output. It's also printed after Ctrl-C, SIGTERM or SIGHUP.

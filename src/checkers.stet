@@ -1,6 +1,7 @@
 // The checker processes. Each works on one request at a time, and is kept for the next.
 import children { Children }
 import exec
+import net
 import streams { LineReader }
 import system
 import tasks
@@ -9,6 +10,9 @@ import ./registry { Decision }
 
 // How long a checker has to exit, once its input has closed or it has been sent SIGTERM.
 pub const grace = 2s
+
+// How often the pipes are looked at, since `Children` has no event for the end of one.
+const inspection_interval = 1s
 
 pub data Options {
   command: Command,
@@ -31,7 +35,13 @@ type State =
   // It broke the protocol and is being stopped. This reply is held until it's gone.
   | stopping(Reply?)
 
-type Checker { state: State, output: LineReader }
+type Checker {
+  state: State,
+  output: LineReader,
+  input_pipe: net.ConnId,
+  output_pipe: net.ConnId,
+  had_closed_pipe: Bool = false,  // at the last inspection
+}
 
 pub type Checkers {
   options: Options,
@@ -39,11 +49,15 @@ pub type Checkers {
   checkers: Map<Int, Checker> = Map(),
   replies: Deque<Reply> = Deque(),
   next_key: Int = 0,
+  next_inspection: MonotonicTime,
 }
 
 pub fn Checkers.new(options: Options) -> Checkers {
-  // A question may be any size.
-  Checkers { options, processes: Children<Int>.new(system.no_limit) }
+  Checkers {
+    options,
+    processes: Children<Int>.new(system.no_limit),  // A question may be any size.
+    next_inspection: Clock.monotonic() + inspection_interval,
+  }
 }
 
 pub fn Checkers.has_room(self) -> Bool {
@@ -67,9 +81,9 @@ pub fn Checkers.ask_again(edit self, job: Job) {
   @send(key, job)
 }
 
-// Waits until something happens, or the task is canceled, and returns any replies.
+// Waits until something may have happened, or the task is canceled, and returns any replies.
 pub fn Checkers.wait(edit self) -> Deque<Reply> {
-  @processes.wait()
+  tasks.limit_waits(inspection_interval, () => @processes.wait())
   while @processes.next() is some(event) {
     match take event {
       :output(key, bytes) => @handle_output(key, bytes)
@@ -78,6 +92,7 @@ pub fn Checkers.wait(edit self) -> Deque<Reply> {
     }
   }
 
+  if Clock.monotonic() >= @next_inspection { @inspect_pipes() }
   replace(edit @replies, Deque())
 }
 
@@ -118,10 +133,17 @@ fn Checkers.start(edit self) -> Int {
     input_permit: exec.any_input(),
   })
 
-  match started {
-    :started(_) => {}
+  child = match started {
+    :started(child) => child.id()
     :not_runnable => fail CannotStart { reason: "it isn't a program" }
     :failed(cause) => fail CannotStart { reason: "{cause}" }
+  }
+
+  checker = Checker {
+    state: :idle,
+    output: LineReader.new_fail_fast(@options.max_answer_bytes),
+    input_pipe: Exec.stream(child, :input) else panic("the input is a pipe"),
+    output_pipe: Exec.stream(child, :output) else panic("the output is a pipe"),
   }
 
   key = @next_key
@@ -130,8 +152,7 @@ fn Checkers.start(edit self) -> Int {
     panic("a key is only used once")
   }
 
-  output = LineReader.new_fail_fast(@options.max_answer_bytes)
-  @checkers[key] = Checker { state: :idle, output }
+  @checkers[key] = checker
   key
 }
 
@@ -173,6 +194,26 @@ fn Checkers.handle_output(edit self, key: Int, take bytes: List<u8>) {
       else => return @dismiss(key, "wrote a line that wasn't asked for")
     }
   }
+}
+
+// Dismisses the checkers that can never answer. The pipes of one that's exiting close a moment
+// before it's gone, and its exit status says more, so each is given until the next inspection.
+fn Checkers.inspect_pipes(edit self) {
+  @next_inspection = Clock.monotonic() + inspection_interval
+  for key in @checkers.keys() {
+    edit checker = @checkers[key]
+    if checker.state is :stopping(_) { continue }
+    pipe = checker.closed_pipe() else continue
+    if replace(edit checker.had_closed_pipe, true) { @dismiss(key, "closed its {pipe}") }
+  }
+}
+
+// `Children` closes our end of the output once it has read it all, and of the input once a write
+// has failed. So a checker that closes its input after it has its question may still answer.
+fn Checker.closed_pipe(self) -> Text? {
+  if not Net.is_open(@output_pipe) { return "output" }
+  if not Net.is_open(@input_pipe) { return "input" }
+  none
 }
 
 fn Checkers.dismiss(edit self, key: Int, problem: Str) {

@@ -95,6 +95,17 @@ test "an answer that comes after the timeout's signal doesn't count" {
   expect checkers.collect() == [Reply { index: 0, outcome: :failed("the checker took too long") }]
 }
 
+// A script can't close a pipe, so this closes our end, as `Children` would.
+// test/broken_checkers.py has real ones.
+test "a checker whose output closes has a moment to exit, and is then dismissed" {
+  (lifetime, problem): (Duration, Str) =
+    each((1500ms, "exited with code 3"), (5s, "closed its output"))
+  var checkers = checkers_that([:read_until("\n"), :sleep(lifetime)])
+  checkers.ask(job(0))
+  Net.close(checkers.checkers[0].output_pipe)
+  expect checkers.collect() == [Reply { index: 0, outcome: :failed("the checker {problem}") }]
+}
+
 test "a checker that answers twice is dismissed, and its first answer stands" {
   var checkers = checkers_that([:read_until("\n"), :stdout(approval(0) + approval(1)), :sleep(1h)])
   checkers.ask(job(0))

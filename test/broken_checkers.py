@@ -7,7 +7,8 @@ import resource
 import subprocess
 from concurrent.futures import ThreadPoolExecutor
 
-APPROVE_FIRST = """read -r line; echo '{"id": "r1", "approved": true}'"""
+APPROVAL = """echo '{"id": "r1", "approved": true}'"""
+APPROVE_FIRST = f"read -r line; {APPROVAL}"
 TOO_LONG = "wrote a line of more than 1048576 bytes"
 
 # Each checker's script, and the failure that the second request has to end with.
@@ -19,6 +20,11 @@ CASES = [
         f"""trap '' TERM; {APPROVE_FIRST}; read -r line; yes '{{"id": "x", "approved": true}}'""",
         """gave a bad answer (it's for "x")""",
     ),
+    (f"{APPROVE_FIRST}; read -r line; exec >&-; sleep 100", "closed its output"),
+    (f"{APPROVE_FIRST}; exec >&-; sleep 100", "closed its output"),
+    (f"{APPROVE_FIRST}; read -r line; printf '{{'; exec >&-; sleep 100", "closed its output"),
+    # Closing its input doesn't cost it the request that it has, however long it thinks.
+    (f"read -r line; exec <&-; sleep 4; {APPROVAL}; sleep 100", "closed its input"),
 ]
 
 

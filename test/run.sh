@@ -23,6 +23,8 @@ expect 1 'exited with code 7' -u u -r r sh -c 'read -r line; exit 7'
 expect 1 'killed by signal 9' -u u -r r sh -c 'read -r line; kill -9 $$'
 expect 1 'took too long' -u u -r r --timeout 100ms sleep 60
 expect 0 'trying again' -u u -r r sh -c "if mkdir crashed; then exit 1; fi; $approve"
+expect 0 'closed its output; trying again' -u u -r r \
+  sh -c "if mkdir muted; then read -r line; exec >&-; sleep 100; fi; $approve"
 expect 1 'gave a bad answer' -u u -r r yes
 expect 1 'more than 20 bytes' -u u -r r --max-answer 20 sh -c "$approve"
 expect 1 "can't start ./missing" -u u -r r ./missing
