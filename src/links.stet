@@ -2,6 +2,7 @@
 //
 // A request is linked only to the one just ahead of it in each of its lanes, since that one waits
 // for the rest. So there are at most three links for each request, however busy a class is.
+import ./chains { are_longest, is_longest, waits_for }
 import ./requests { Lane, Request, conflict, is_in, shared_lane }
 
 // For each request, the ones just ahead of it in its lanes.
@@ -93,11 +94,27 @@ pub fn find_followers(blockers: [List<Size>]) -> List<List<Size>> {
 // For each request, the length of the longest chain that it heads, in which each request waits for
 // the one before. A request that nothing waits for has a length of 1.
 pub fn chain_lengths(followers: [List<Size>]) -> List<Int> {
+  proved require every index, behind in followers {
+    every follower in behind { index < follower < followers.size }
+  }
+
   claim result.size == followers.size
+  claim every index in 0..followers.size { tops_followers(followers[index], result, index) }
 
   var lengths = List.filled(followers.size, 1)
   for index, behind in reverse followers {
-    for follower in behind { lengths[index] = max(lengths[index], lengths[follower] + 1) }
+    invariant lengths.size == followers.size
+    invariant every done in index..followers.size { tops_followers(followers[done], lengths, done) }
+
+    var longest = 0
+    for at, follower in behind {
+      invariant longest >= 0 and every done in behind[..at] { lengths[done] <= longest }
+      invariant longest == 0 or any done in behind { lengths[done] == longest }
+
+      longest = max(longest, lengths[follower])
+    }
+
+    lengths[index] = longest + 1
   }
 
   lengths
@@ -139,5 +156,60 @@ pub spec fn are_followers(blockers: [List<Size>], followers: [List<Size>]) -> Bo
     every behind: Size {
       followers[ahead].has(behind) == (behind < blockers.size and blockers[behind].has(ahead))
     }
+  }
+}
+
+// The length at `index` is one more than the greatest of its followers', or else 1.
+pub spec fn tops_followers(followers: [Size], lengths: [Int], index: Int) -> Bool {
+  0 <= index < lengths.size
+    and lengths[index] >= 1
+    and (every follower in followers {
+      follower < lengths.size and lengths[follower] < lengths[index]
+    })
+    and (lengths[index] == 1
+      or any follower in followers { lengths[follower] + 1 == lengths[index] })
+}
+
+// The links leave out most conflicts, but a chain can always go through the requests in between.
+pub proof fn links_give_longest(
+  requests: [Request],
+  blockers: [List<Size>],
+  followers: [List<Size>],
+  lengths: [Int],
+) {
+  require are_blockers(requests, blockers), are_followers(blockers, followers)
+  require lengths.size == requests.size
+  require every index in 0..requests.size { tops_followers(followers[index], lengths, index) }
+  claim are_longest(requests, lengths)
+
+  prove every index in 0..requests.size { is_longest(requests, lengths, index) } by {
+    prove every later in index + 1..requests.size {
+      if waits_for(requests, later, index) { lengths[later] < lengths[index] }
+    } by {
+      shorter_behind(requests, blockers, lengths, index, later)
+    }
+  }
+}
+
+proof fn shorter_behind(
+  requests: [Request],
+  blockers: [List<Size>],
+  lengths: [Int],
+  earlier: Int,
+  later: Int,
+) {
+  require are_blockers(requests, blockers), lengths.size == requests.size
+  require every index, ahead in blockers {
+    every blocker in ahead { lengths[index] < lengths[blocker] }
+  }
+
+  require waits_for(requests, later, earlier)
+  decreases later
+  claim lengths[later] < lengths[earlier]
+
+  prove every blocker in blockers[later] {
+    if waits_for(requests, blocker, earlier) { lengths[blocker] < lengths[earlier] }
+  } by {
+    shorter_behind(requests, blockers, lengths, earlier, blocker)
   }
 }

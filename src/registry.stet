@@ -62,6 +62,16 @@ pub fn Registry.start_next(edit self) -> Size? {
     }
   }
 
+  // Of those that are free to go, the head of the longest chain goes first, and then the earliest.
+  claim if result is some(index) {
+    every other, stage in @schedule.stages {
+      if stage == :ready {
+        @schedule.chain_lengths[index] > @schedule.chain_lengths[other]
+          or (@schedule.chain_lengths[index] == @schedule.chain_lengths[other] and index < other)
+      }
+    }
+  }
+
   @schedule.start_next()
 }
 

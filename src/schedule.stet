@@ -2,6 +2,7 @@
 //
 // A request that has been started stays in its lanes until it's finished, and there's no other way
 // out of them. So whatever happens to a checker, the requests behind it can't go first.
+import ./chains { are_longest }
 import ./links { are_blockers, are_followers }
 import ./requests { Request, conflict }
 
@@ -21,6 +22,9 @@ pub type Schedule {
   claim @stages.size == @requests.size and @chain_lengths.size == @requests.size
   claim are_blockers(@requests, @blockers) and are_followers(@blockers, @followers)
 
+  // At all times, each chain length is that of the longest chain that its request heads.
+  claim are_longest(@requests, @chain_lengths)
+
   // A request is held exactly as long as an earlier one that it conflicts with is unfinished.
   claim every index in 0..@requests.size {
     (@stages[index] != :held) == is_free(@requests, @stages, index)
@@ -36,6 +40,8 @@ pub fn Schedule.new(take requests: List<Request>) -> Schedule {
   blockers = links.find_blockers(requests)
   followers = links.find_followers(blockers)
   chain_lengths = links.chain_lengths(followers)
+  proof links.links_give_longest(requests, blockers, followers, chain_lengths)
+
   var stages = List<Stage>(), ready = Heap<Candidate>()
   for index, ahead in blockers {
     invariant stages.size == index
@@ -55,7 +61,7 @@ pub fn Schedule.new(take requests: List<Request>) -> Schedule {
 
 // Starts the request that heads the longest chain, of those that are free to go.
 pub fn Schedule.start_next(edit self) -> Size? {
-  claim @requests == old @requests
+  claim @requests == old @requests and @chain_lengths == old @chain_lengths
   claim (result is none) == not (old @stages).has(:ready)
   claim if result is none { @stages == old @stages }
   claim if result is some(index) {
@@ -86,7 +92,8 @@ pub fn Schedule.start_next(edit self) -> Size? {
 
 pub fn Schedule.finish(edit self, index: Size) {
   require index < @stages.size and @stages[index] == :started
-  claim @requests == old @requests and @stages[index] == :finished
+  claim @requests == old @requests and @chain_lengths == old @chain_lengths
+  claim @stages[index] == :finished
   claim every other, before in old @stages {
     other == index or @stages[other] == before or (before == :held and @stages[other] == :ready)
   }
