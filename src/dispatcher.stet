@@ -6,6 +6,7 @@ import ./input { Catalog, University }
 import ./protocol
 import ./registry { Registry }
 import ./requests { Request }
+import ./turns { SerialRun, agrees, is_serial }
 
 pub type Dispatcher {
   pub readonly catalog: Catalog,
@@ -70,6 +71,19 @@ fn Dispatcher.count_failure(edit self, index: Size, problem: Str, retries: Int) 
 }
 
 fn Dispatcher.job(self, index: Size) -> Job {
+  require index < @registry.schedule.stages.size and @registry.schedule.stages[index] == :started
+  claim result.index == index and result.id == @registry.schedule.requests[index].id
+
+  // The question is the one that the request would get in its turn.
+  claim every run: SerialRun {
+    if is_serial(run, @catalog, @registry.start, @registry.schedule.requests)
+        and agrees(@registry, run) {
+      run.questions.get(index) == result.question
+    }
+  } by {
+    turns.asks_in_turn(@registry, @catalog, run, index)
+  }
+
   request = @registry.schedule.requests[index]
   Job {
     index,

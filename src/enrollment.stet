@@ -92,11 +92,28 @@ pub spec fn enrolled_after(request: Request, student: Text, class: Text, before:
   request.add == class or (before and request.drop != class)
 }
 
+// A roster depends only on who is in the class.
+pub proof fn same_roster(a: Enrollment, b: Enrollment, class: Text) {
+  require every student: Text { a.has(student, class) == b.has(student, class) }
+  claim a.roster(class) == b.roster(class)
+
+  same_members_sorted(a.roster(class), b.roster(class), (x, y) => x < y)
+}
+
+pub proof fn same_timetable(a: Enrollment, b: Enrollment, student: Text) {
+  require every class: Text { a.has(student, class) == b.has(student, class) }
+  claim a.timetable(student) == b.timetable(student)
+
+  same_members_sorted(a.timetable(student), b.timetable(student), (x, y) => x < y)
+}
+
 fn lists(groups: Map<Text, Set<Text>>, key: Str, member: Str) -> Bool {
   groups.get(key) is some(members) and members.has(member)
 }
 
 fn sorted_members(groups: Map<Text, Set<Text>>, key: Str) -> List<Text> {
+  claim result.strictly_sorted((x, y) => x < y)
+
   members = groups.get(key) else return []
   members.keys().sorted()
 }

@@ -34,6 +34,30 @@ fn describe_class(name: Str, catalog: Catalog, enrollment: Enrollment) -> Class 
   Class { name, facts: catalog.classes[name], roster: enrollment.roster(name) }
 }
 
+// The two enrollments agree on the request's student and on its classes.
+pub spec fn same_facts(request: Request, a: Enrollment, b: Enrollment) -> Bool {
+  every student: Text {
+    every class: Text {
+      if request.student == student or request.drop == class or request.add == class {
+        a.has(student, class) == b.has(student, class)
+      }
+    }
+  }
+}
+
+// Nothing else in the rosters shows in a question, and nor does the order that students joined in.
+// Those depend on timing.
+pub proof fn uses_only_own_lanes(request: Request, catalog: Catalog, a: Enrollment, b: Enrollment) {
+  require same_facts(request, a, b)
+  claim if question(request, catalog, a) returns asked {
+    if question(request, catalog, b) returns other { asked == other }
+  }
+
+  enrollment.same_timetable(a, b, request.student)
+  if request.drop is some(class) { enrollment.same_roster(a, b, class) }
+  if request.add is some(class) { enrollment.same_roster(a, b, class) }
+}
+
 // An answer has to repeat the request's id, so that a stray line can't decide the wrong request.
 pub fn read_answer(line: [u8], id: Str) -> Decision {
   answer = json.decode<Answer>(line) catch e { fail BadAnswer { problem: e.public_message() } }

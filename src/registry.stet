@@ -82,8 +82,7 @@ pub fn Registry.decide(edit self, index: Size, take verdict: Decision) {
   claim identical(@start, old @start) and @schedule.requests == old @schedule.requests
   claim every other, before in old @decisions { other == index or @decisions[other] == before }
   claim @decisions[index] is some(decision)
-    and decision.is_approved
-      == (old verdict.is_approved and is_possible(old @enrollment, @schedule.requests[index]))
+    and results_from(decision, old verdict, is_possible(old @enrollment, @schedule.requests[index]))
 
   var decision = verdict
   if decision.is_approved and @enrollment.apply(@schedule.requests[index]) is some(obstacle) {
@@ -110,6 +109,11 @@ pub fn Registry.decide(edit self, index: Size, take verdict: Decision) {
   }
 
   @schedule.finish(index)
+}
+
+// The decision is the verdict, reason and all, unless that approves the impossible.
+pub spec fn results_from(decision: Decision, verdict: Decision, possible: Bool) -> Bool {
+  if verdict.is_approved and not possible { not decision.is_approved } else { decision == verdict }
 }
 
 // From its start until it's decided, a request sees its student's classes and its classes' students
