@@ -23,7 +23,7 @@ pub data Options {
 }
 
 // Every job gets one reply. A checker that failed is gone by then, with all that it started.
-pub data Reply { index: Size, outcome: Outcome }
+pub data Reply { job: Job, outcome: Outcome }
 pub type Outcome = answered(Decision) | failed(Text)
 
 pub data Job { index: Size, id: Text, question: Text }
@@ -31,9 +31,9 @@ pub data CannotStart { reason: Text }
 
 type State =
   | idle
-  | busy(index: Size, id: Text, since: MonotonicTime)
-  // It broke the protocol and is being stopped. This reply is held until it's gone.
-  | stopping(Reply?)
+  | busy(job: Job, since: MonotonicTime)
+  // It broke the protocol and is being stopped. Its job fails once it's gone.
+  | stopping(job: Job?, problem: Text)
 
 type Checker {
   state: State,
@@ -47,12 +47,19 @@ pub type Checkers {
   options: Options,
   processes: Children<Int>,
   checkers: Map<Int, Checker> = Map(),
-  replies: Deque<Reply> = Deque(),
   next_key: Int = 0,
   next_inspection: MonotonicTime,
 }
+  claim every key, _ in @checkers { key < @next_key }
+
+// How many replies are still to come for this job.
+pub spec fn Checkers.owes(self, job: Job) -> Int {
+  @checkers.entry_list().count(entry => job_in(entry.value.state) == job)
+}
 
 pub fn Checkers.new(options: Options) -> Checkers {
+  claim every job: Job { result.owes(job) == 0 }
+
   Checkers {
     options,
     processes: Children<Int>.new(system.no_limit),  // A question may be any size.
@@ -65,35 +72,77 @@ pub fn Checkers.has_room(self) -> Bool {
 }
 
 pub fn Checkers.are_idle(self) -> Bool {
-  @replies.is_empty() and @checkers.all((_, checker) => checker.state is :idle)
+  claim if result {
+    every job: Job { @owes(job) == 0 }
+  }
+
+  @checkers.all((_, checker) => checker.state is :idle)
 }
 
 // Gives the job to an idle checker, or else to a new one.
-pub fn Checkers.ask(edit self, job: Job) {
+pub fn Checkers.ask(edit self, take job: Job) {
+  claim if succeeds {
+    every other: Job {
+      @owes(other) == (old self).owes(other) + Int(other == old job)
+    }
+  }
+
   key = @find_idle() else @start()
   @send(key, job)
 }
 
 // Gives the job to a new checker, which takes the place of one that failed. An idle one might be
 // about to exit, and that would cost the job another try.
-pub fn Checkers.ask_again(edit self, job: Job) {
+pub fn Checkers.ask_again(edit self, take job: Job) {
+  claim if succeeds {
+    every other: Job {
+      @owes(other) == (old self).owes(other) + Int(other == old job)
+    }
+  }
+
   key = @start()
   @send(key, job)
 }
 
 // Waits until something may have happened, or the task is canceled, and returns any replies.
-pub fn Checkers.wait(edit self) -> Deque<Reply> {
+pub fn Checkers.wait(edit self) -> List<Reply> {
+  // No job is lost or answered twice, and no reply is for a job that wasn't given.
+  claim every job: Job { @owes(job) + replies_to(job, result) == (old self).owes(job) }
+
+  // A failure is never passed off as a verdict.
+  claim every reply in result { is_genuine(reply) }
+
   tasks.limit_waits(inspection_interval, () => @processes.wait())
+  var replies = List<Reply>()
   while @processes.next() is some(event) {
-    match take event {
+    invariant every job: Job {
+      @owes(job) + replies_to(job, replies) == (old self).owes(job)
+    }
+
+    invariant every reply in replies { is_genuine(reply) }
+
+    found = match take event {
       :output(key, bytes) => @handle_output(key, bytes)
       :exited(key, result) => @handle_exit(key, result.status)
-      :error(_, _) | :writable(_) => {}
+      :error(_, _) | :writable(_) => none
     }
+
+    if found is some(reply) { replies.push(reply) }
   }
 
   if Clock.monotonic() >= @next_inspection { @inspect_pipes() }
-  replace(edit @replies, Deque())
+  replies
+}
+
+pub spec fn replies_to(job: Job, replies: [Reply]) -> Int {
+  replies.count(reply => reply.job == job)
+}
+
+// A verdict was read from a line that had its job's id.
+spec fn is_genuine(reply: Reply) -> Bool {
+  if reply.outcome is :answered(verdict) {
+    any protocol.read_answer(_, id) returned decision { id == reply.job.id and decision == verdict }
+  }
 }
 
 // Asks the checkers to exit by closing their input, and stops those that don't.
@@ -123,6 +172,11 @@ fn Checkers.find_idle(self) -> Int? {
 
 fn Checkers.start(edit self) -> Int {
   require @checkers.size < @options.max_checkers
+  claim if succeeds {
+    @checkers.get(result) is some(checker) and checker.state is :idle
+  }
+
+  claim every job: Job { @owes(job) == (old self).owes(job) }
 
   started = exec.start(@options.command, exec.Start {
     input: :pipe,
@@ -156,53 +210,94 @@ fn Checkers.start(edit self) -> Int {
   key
 }
 
-fn Checkers.send(edit self, key: Int, job: Job) {
-  @checkers[key].state = :busy(job.index, job.id, Clock.monotonic())
+fn Checkers.send(edit self, key: Int, take job: Job) {
+  proved require @checkers.get(key) is some(checker) and checker.state is :idle
+
+  // The question goes, as it is, to the checker that then has the job.
+  claim before Children<Int>.send(_, to, bytes) { to == key and bytes == old job.question }
+  claim job_in(@checkers[key].state) == old job
+  claim every other: Job {
+    @owes(other) == (old self).owes(other) + Int(other == old job)
+  }
+
+  sent = @processes.send(key, job.question)
+  @checkers[key].state = :busy(job, Clock.monotonic())
   @processes.set_time_limit(key, @options.timeout)
-  match @processes.send(key, job.question) {
+  match sent {
     :queued => {}
     :closed => @dismiss(key, "closed its input")
     :full => panic("the queue has no limit")
   }
 }
 
-fn Checkers.handle_output(edit self, key: Int, take bytes: List<u8>) {
+fn Checkers.handle_output(edit self, key: Int, take bytes: List<u8>) -> Reply? {
+  claim every job: Job { @owes(job) + Int(result?.job == job) == (old self).owes(job) }
+  claim if result is some(reply) { is_genuine(reply) }
+
   var unread = bytes
-  loop {
-    edit checker = @checkers[key]
-    if checker.state is :stopping(_) { return }  // Nothing more that it writes is kept.
+  reply = try @read_reply(key, edit unread)
+  _ = @read_reply(key, edit unread)  // It's idle now, so another line gets it dismissed.
+  reply
+}
 
-    has_line = checker.output.next_from_buffer(edit unread, false) catch _ {
-      return @dismiss(key, "wrote a line of more than {@options.max_answer_bytes} bytes")
-    }
-
-    if not has_line { return }
-
-    match checker.state {
-      // It may have been signaled by now, and what it says as it's interrupted isn't a verdict.
-      :busy(_, _, since) if Clock.monotonic() - since >= @options.timeout =>
-        return @dismiss(key, describe(:timed_out))
-      :busy(index, id, _) => {
-        decision = protocol.read_answer(checker.output.line(), id) catch e {
-          return @dismiss(key, "gave a bad answer ({e.problem})")
-        }
-
-        @replies.push_back(Reply { index, outcome: :answered(decision) })
-        checker.state = :idle
-        @processes.set_time_limit(key, forever)
-      }
-      else => return @dismiss(key, "wrote a line that wasn't asked for")
-    }
+// Takes the checker's next line, if it has finished one. Anything but its answer gets it dismissed.
+fn Checkers.read_reply(edit self, key: Int, edit unread: List<u8>) -> Reply? {
+  // A checker only answers for the job that it has, and not once it has been dismissed.
+  claim if result is some(reply) {
+    (old @checkers)[key].state is :busy(job, _)
+      and reply.job == job
+      and is_genuine(reply)
+      and @checkers[key].state is :idle
   }
+
+  claim every job: Job { @owes(job) + Int(result?.job == job) == (old self).owes(job) }
+
+  edit checker = @checkers[key]
+  if checker.state is :stopping(_, _) { return none }  // Nothing more that it writes is kept.
+
+  has_line = checker.output.next_from_buffer(edit unread, false) catch _ {
+    @dismiss(key, "wrote a line of more than {@options.max_answer_bytes} bytes")
+    return none
+  }
+
+  if not has_line { return none }
+
+  reply = reply_from(checker.output.line(), checker.state, @options.timeout) catch e {
+    @dismiss(key, e.problem)
+    return none
+  }
+
+  checker.state = :idle
+  @processes.set_time_limit(key, forever)
+  reply
+}
+
+data BadLine { problem: Text }
+
+fn reply_from(line: [u8], state: State, timeout: Duration) -> Reply {
+  :busy(job, since) = state else fail BadLine { problem: "wrote a line that wasn't asked for" }
+
+  // It may have been signaled by now, and what it says as it's interrupted isn't a verdict.
+  if Clock.monotonic() - since >= timeout { fail BadLine { problem: describe(:timed_out) } }
+
+  decision = protocol.read_answer(line, job.id) catch e {
+    fail BadLine { problem: "gave a bad answer ({e.problem})" }
+  }
+
+  Reply { job, outcome: :answered(decision) }
 }
 
 // Dismisses the checkers that can never answer. The pipes of one that's exiting close a moment
 // before it's gone, and its exit status says more, so each is given until the next inspection.
 fn Checkers.inspect_pipes(edit self) {
+  claim every job: Job { @owes(job) == (old self).owes(job) }
+
   @next_inspection = Clock.monotonic() + inspection_interval
   for key in @checkers.keys() {
+    invariant every job: Job { @owes(job) == (old self).owes(job) }
+
     edit checker = @checkers[key]
-    if checker.state is :stopping(_) { continue }
+    if checker.state is :stopping(_, _) { continue }
     pipe = checker.closed_pipe() else continue
     if replace(edit checker.had_closed_pipe, true) { @dismiss(key, "closed its {pipe}") }
   }
@@ -217,26 +312,34 @@ fn Checker.closed_pipe(self) -> Text? {
 }
 
 fn Checkers.dismiss(edit self, key: Int, problem: Str) {
+  claim every job: Job { @owes(job) == (old self).owes(job) }
+
   edit state = @checkers[key].state
-  state = :stopping(failure(state, problem))
+  if state is :idle { log_idle(problem) }
+  state = :stopping(job_in(state), problem)
   @processes.stop(key)
 }
 
-fn Checkers.handle_exit(edit self, key: Int, status: exec.ExitStatus) {
+fn Checkers.handle_exit(edit self, key: Int, status: exec.ExitStatus) -> Reply? {
+  claim every job: Job { @owes(job) + Int(result?.job == job) == (old self).owes(job) }
+  claim if result is some(reply) { reply.outcome is :failed(_) }
+
   checker = @checkers.swap_remove(key) else panic("a checker only exits once")
-  if failure(checker.state, describe(status)) is some(reply) { @replies.push_back(reply) }
+  problem = if checker.state is :stopping(_, reason) { reason } else { describe(status) }
+  if checker.state is :idle { log_idle(problem) }
+  Reply { job: try job_in(checker.state), outcome: :failed("the checker {problem}") }
 }
 
-// The reply that's owed for a checker that went wrong in this state, if any is.
-fn failure(state: State, problem: Str) -> Reply? {
+fn job_in(state: State) -> Job? {
   match state {
-    :busy(index, _, _) => Reply { index, outcome: :failed("the checker {problem}") }
-    :stopping(reply) => reply
-    :idle => {
-      Log.line("lanes: an idle checker {system.unquoted_line(problem)}")
-      none
-    }
+    :idle => none
+    :busy(job, _) => job
+    :stopping(job, _) => job
   }
+}
+
+fn log_idle(problem: Str) {
+  Log.line("lanes: an idle checker {system.unquoted_line(problem)}")
 }
 
 fn describe(status: exec.ExitStatus) -> Text {

@@ -39,7 +39,7 @@ test "a checker is kept for the next job, and its answer may come in pieces" {
   for index in 0..2 {
     checkers.ask(job(index))
     expect not checkers.has_room()
-    expect checkers.collect() == [Reply { index, outcome: :answered(approved) }]
+    expect checkers.collect() == [Reply { job: job(index), outcome: :answered(approved) }]
       and checkers.has_room()
   }
 
@@ -57,7 +57,7 @@ test "each way of failing is a failure of the checker's job" {
   )
   var checkers = checkers_that([:read_until("\n"), last_step])
   checkers.ask(job(0))
-  expect checkers.collect() == [Reply { index: 0, outcome: :failed("the checker {problem}") }]
+  expect checkers.collect() == [Reply { job: job(0), outcome: :failed("the checker {problem}") }]
     and checkers.has_room()
 }
 
@@ -69,7 +69,7 @@ test "an answer may be as long as the limit, counting its line ending" {
   line = approval(0).trim().pad_end(size - 1) + "\n"
   var checkers = checkers_that([:read_until("\n"), :stdout(line), :read_to_end])
   checkers.ask(job(0))
-  expect checkers.collect() == [Reply { index: 0, outcome }]
+  expect checkers.collect() == [Reply { job: job(0), outcome }]
 }
 
 test "what a dismissed checker goes on to write doesn't count" {
@@ -84,7 +84,7 @@ test "what a dismissed checker goes on to write doesn't count" {
   Exec.register("checker", Script { steps, ignores_signals: true })
   checkers.ask(job(0))
   problem = `the checker gave a bad answer (it's for "r7")`
-  expect checkers.collect() == [Reply { index: 0, outcome: :failed(problem) }]
+  expect checkers.collect() == [Reply { job: job(0), outcome: :failed(problem) }]
 }
 
 test "an answer that comes after the timeout's signal doesn't count" {
@@ -92,7 +92,8 @@ test "an answer that comes after the timeout's signal doesn't count" {
   steps: List<ScriptStep> = [:read_until("\n"), :sleep(61s), :stdout(approval(0)), :sleep(1h)]
   Exec.register("checker", Script { steps, ignores_signals: true })
   checkers.ask(job(0))
-  expect checkers.collect() == [Reply { index: 0, outcome: :failed("the checker took too long") }]
+  expect checkers.collect()
+    == [Reply { job: job(0), outcome: :failed("the checker took too long") }]
 }
 
 // A script can't close a pipe, so this closes our end, as `Children` would.
@@ -103,13 +104,13 @@ test "a checker whose output closes has a moment to exit, and is then dismissed"
   var checkers = checkers_that([:read_until("\n"), :sleep(lifetime)])
   checkers.ask(job(0))
   Net.close(checkers.checkers[0].output_pipe)
-  expect checkers.collect() == [Reply { index: 0, outcome: :failed("the checker {problem}") }]
+  expect checkers.collect() == [Reply { job: job(0), outcome: :failed("the checker {problem}") }]
 }
 
 test "a checker that answers twice is dismissed, and its first answer stands" {
   var checkers = checkers_that([:read_until("\n"), :stdout(approval(0) + approval(1)), :sleep(1h)])
   checkers.ask(job(0))
-  expect checkers.collect() == [Reply { index: 0, outcome: :answered(approved) }]
+  expect checkers.collect() == [Reply { job: job(0), outcome: :answered(approved) }]
   expect Exec.signals.has(:term) and Log.lines.size == 1
 }
 

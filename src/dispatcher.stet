@@ -46,7 +46,8 @@ fn Dispatcher.dispatch(edit self, edit pool: Checkers, retries: Int) {
 
     // Every reply is recorded before any checker is started, since a start can fail.
     var to_retry = List<Size>()
-    for Reply { index, outcome } in pool.wait() {
+    for Reply { job, outcome } in pool.wait() {
+      index = job.index
       @check_times[index] = Clock.monotonic() - @start_times[index]
       match outcome {
         :answered(verdict) => @registry.decide(index, verdict)

@@ -60,6 +60,14 @@ pub proof fn uses_only_own_lanes(request: Request, catalog: Catalog, a: Enrollme
 
 // An answer has to repeat the request's id, so that a stray line can't decide the wrong request.
 pub fn read_answer(line: [u8], id: Str) -> Decision {
+  claim if json.decode<Answer>(line) fails _ { fails BadAnswer }
+  claim if json.decode<Answer>(line) returns answer {
+    succeeds == (answer.id == id)
+      and if succeeds {
+        result.is_approved == answer.approved and result.reason == (answer.reason else "")
+      }
+  }
+
   answer = json.decode<Answer>(line) catch e { fail BadAnswer { problem: e.public_message() } }
   if answer.id != id {
     fail BadAnswer { problem: "it's for {json.quote(answer.id)}" }
