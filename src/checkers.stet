@@ -14,9 +14,11 @@ pub const grace = 2s
 // How often the pipes are looked at, since `Children` has no event for the end of one.
 const inspection_interval = 1s
 
+pub type Count = Int where it >= 1
+
 pub data Options {
   command: Command,
-  max_checkers: Int,
+  max_checkers: Count,
   timeout: Duration = forever,
   // A line is held in memory until it ends, so without a limit one checker could use it all.
   max_answer_bytes: Size,
@@ -73,7 +75,7 @@ pub fn Checkers.has_room(self) -> Bool {
 
 pub fn Checkers.are_idle(self) -> Bool {
   claim if result {
-    every job: Job { @owes(job) == 0 }
+    @has_room() and every job: Job { @owes(job) == 0 }
   }
 
   @checkers.all((_, checker) => checker.state is :idle)

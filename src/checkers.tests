@@ -6,7 +6,7 @@ with Exec, Scripts = FakeExec.new(), Net = FakeStreams.new(), Log = FakeLog.new(
 
 const approved = Decision { is_approved: true }
 
-fn checkers_that(steps: [ScriptStep], max_checkers: Size = 1) -> Checkers {
+fn checkers_that(steps: [ScriptStep], max_checkers: Count = 1) -> Checkers {
   Exec.register("checker", Script { steps, code: 3 })
   Checkers.new(Options { command: "checker", max_checkers, timeout: 1m, max_answer_bytes: 100 })
 }

@@ -1,10 +1,11 @@
 // The event loop, which gives requests to checkers and records what they decide.
 import system
 import tasks
-import ./checkers { Checkers, Job, Reply }
+import ./checkers { Checkers, Job, Reply, replies_to }
+import ./enrollment { is_possible }
 import ./input { Catalog, University }
 import ./protocol
-import ./registry { Registry }
+import ./registry { Registry, results_from }
 import ./requests { Request }
 import ./turns { SerialRun, agrees, is_serial }
 
@@ -17,15 +18,37 @@ pub type Dispatcher {
   pub readonly check_times: Map<Size, Duration> = Map(),
   start_times: Map<Size, MonotonicTime> = Map(),
   failure_counts: Map<Size, Int> = Map(),
+  // The question of each request that has been handed out. Every try uses the same one.
+  questions: ProofOnly<SpecMap<Size, Text>> = proof_only(SpecMap<Size, Text>()),
 }
+  claim every index, stage in @registry.schedule.stages {
+    @questions.has(index) == (stage is :started | :finished)
+  }
+
+  claim every index, _ in @abandoned { @registry.schedule.stages.get(index) == :started }
 
 pub fn Dispatcher.new(take university: University, take requests: List<Request>) -> Dispatcher {
+  claim result.registry.schedule.requests == old requests
+    and identical(result.registry.start, old university.enrollment)
+    and identical(result.catalog, old university.catalog)
+  claim every stage in result.registry.schedule.stages { stage is :held | :ready }
+
   University { catalog, enrollment } = take university
   Dispatcher { catalog, registry: Registry.new(enrollment, requests) }
 }
 
 // Works until nothing more can be decided. If it fails, the decisions so far still stand.
 pub fn Dispatcher.run(edit self, options: checkers.Options, retries: Int) {
+  proved require not @registry.schedule.stages.has(:started)
+  claim @continues(old self)
+
+  // A request is only decided by a checker's verdict on that request, and never by a failure.
+  claim before Registry.decide(_, index, verdict) {
+    last Checkers.wait returned replies and any reply in replies {
+      reply.job.index == index and reply.outcome == :answered(verdict)
+    }
+  }
+
   var pool = Checkers.new(options)
   @dispatch(edit pool, retries) catch e {
     pool.shut_down()
@@ -36,59 +59,171 @@ pub fn Dispatcher.run(edit self, options: checkers.Options, retries: Int) {
 }
 
 fn Dispatcher.dispatch(edit self, edit pool: Checkers, retries: Int) {
-  while not tasks.is_canceled() {
-    while pool.has_room() and @registry.start_next() is some(index) {
-      @start_times[index] = Clock.monotonic()
-      pool.ask(@job(index))
+  proved require @is_in_step(pool)
+  claim @continues(old self)
+
+  // No request is lost. Unless the run is cut short, each is decided, given up on or held back.
+  claim if succeeds and not is_interrupted returned true {
+    every index, stage in @registry.schedule.stages {
+      stage is :finished | :held or @abandoned.has(index)
+    }
+  }
+
+  while not is_interrupted() {
+    invariant @is_in_step(pool) and @continues(old self)
+
+    while pool.has_room() and @next_job() is some(job) {
+      invariant @is_in_step(pool) and @continues(old self)
+
+      pool.ask(job)
     }
 
-    if pool.are_idle() { return }
-
-    // Every reply is recorded before any checker is started, since a start can fail.
-    var to_retry = List<Size>()
-    for Reply { job, outcome } in pool.wait() {
-      index = job.index
-      @check_times[index] = Clock.monotonic() - @start_times[index]
-      match outcome {
-        :answered(verdict) => @registry.decide(index, verdict)
-        :failed(problem) => if @count_failure(index, problem, retries) { to_retry.push(index) }
+    if pool.are_idle() {
+      prove every index, stage in @registry.schedule.stages {
+        if stage == :started { @abandoned.has(index) }
+      } by {
+        // Otherwise this job would be awaited, and the pool owes nothing.
+        spec id = @registry.schedule.requests[index].id
+        prove not @awaits(Job { index, id, question: @questions.get(index) else "" })
       }
+
+      return
     }
 
-    for index in to_retry { pool.ask_again(@job(index)) }
+    @await_replies(edit pool, retries)
+  }
+}
+
+// A claim can name this, and can't name the calls of `tasks`.
+fn is_interrupted() -> Bool { tasks.is_canceled() }
+
+fn Dispatcher.await_replies(edit self, edit pool: Checkers, retries: Int) {
+  // Nothing that's free to go is left waiting while there's room for it.
+  proved require not (pool.has_room() and @registry.schedule.stages.has(:ready))
+  proved require @is_in_step(pool)
+  claim if succeeds { @is_in_step(pool) }
+  claim @continues(old self)
+
+  // Every reply is recorded before any checker is started, since a start can fail.
+  var to_retry = List<Job>()
+  replies = pool.wait()
+  for at, reply in replies {
+    invariant @continues(old self)
+    invariant every job: Job {
+      pool.owes(job) + replies_to(job, replies[at..]) + to_retry.count_of(job) == Int(@awaits(job))
+    }
+
+    if @record(reply, retries) { to_retry.push(reply.job) }
+  }
+
+  for at, job in to_retry {
+    invariant every other: Job {
+      pool.owes(other) + to_retry[at..].count_of(other) == Int(@awaits(other))
+    }
+
+    pool.ask_again(job)
+  }
+}
+
+// Starts the next request that's free to go, if there is one.
+fn Dispatcher.next_job(edit self) -> Job? {
+  claim @continues(old self) and @registry.decisions == old @registry.decisions
+  claim if result is none { not @registry.schedule.stages.has(:ready) }
+  claim if result is some(job) { not (old self).awaits(job) }
+  claim every job: Job { @awaits(job) == ((old self).awaits(job) or result == job) }
+
+  index = try @registry.start_next()
+  @start_times[index] = Clock.monotonic()
+  job = job_for(@registry, @catalog, index)
+  @questions = proof_only(@questions.with_entry(index, job.question))
+  job
+}
+
+// Returns true if the job failed and should be tried again.
+fn Dispatcher.record(edit self, reply: Reply, retries: Int) -> Bool {
+  spec own = reply.job.index
+
+  proved require @awaits(reply.job)
+  claim @continues(old self)
+  claim every job: Job {
+    @awaits(job) == ((old self).awaits(job) and (result or job != reply.job))
+  }
+
+  // A failure decides nothing, changes no roster and lets no other request go.
+  claim if reply.outcome is :failed(_) { identical(@registry, old @registry) }
+  claim if reply.outcome is :failed(_) {
+    result == (((old @failure_counts).get(own) else 0) < retries)
+  }
+
+  // A verdict decides the request that it's for, and no other.
+  claim if reply.outcome is :answered(verdict) {
+    request = @registry.schedule.requests[own]
+    @registry.decisions[own] is some(decision)
+      and results_from(decision, verdict, is_possible(old @registry.enrollment, request))
+      and @registry.decisions == (old @registry.decisions).with_item_at(own, decision)
+  }
+
+  index = reply.job.index
+  @check_times[index] = Clock.monotonic() - @start_times[index]
+  match reply.outcome {
+    :answered(verdict) => {
+      @registry.decide(index, verdict)
+      false
+    }
+    :failed(problem) => @count_failure(reply.job, problem, retries)
   }
 }
 
 // Returns true if the request should be tried again. Either way, it keeps its place.
-fn Dispatcher.count_failure(edit self, index: Size, problem: Str, retries: Int) -> Bool {
-  @failure_counts.get_or_insert(index, 0) += 1
-  should_retry = @failure_counts[index] <= retries
-  if not should_retry { @abandoned[index] = problem }
+fn Dispatcher.count_failure(edit self, job: Job, problem: Str, retries: Int) -> Bool {
+  proved require @awaits(job)
 
-  id = @registry.schedule.requests[index].id
+  @failure_counts.get_or_insert(job.index, 0) += 1
+  should_retry = @failure_counts[job.index] <= retries
+  if not should_retry { @abandoned[job.index] = problem }
+
   next_step: LogLine = if should_retry { "trying again" } else { "giving up" }
-  Log.line("lanes: request {id}: {system.unquoted_line(problem)}; {next_step}")
+  Log.line("lanes: request {job.id}: {system.unquoted_line(problem)}; {next_step}")
   should_retry
 }
 
-fn Dispatcher.job(self, index: Size) -> Job {
-  require index < @registry.schedule.stages.size and @registry.schedule.stages[index] == :started
-  claim result.index == index and result.id == @registry.schedule.requests[index].id
+fn job_for(registry: Registry, catalog: Catalog, index: Size) -> Job {
+  require index < registry.schedule.stages.size and registry.schedule.stages[index] == :started
+  claim result.index == index and result.id == registry.schedule.requests[index].id
 
   // The question is the one that the request would get in its turn.
   claim every run: SerialRun {
-    if is_serial(run, @catalog, @registry.start, @registry.schedule.requests)
-        and agrees(@registry, run) {
+    if is_serial(run, catalog, registry.start, registry.schedule.requests)
+        and agrees(registry, run) {
       run.questions.get(index) == result.question
     }
   } by {
-    turns.asks_in_turn(@registry, @catalog, run, index)
+    turns.asks_in_turn(registry, catalog, run, index)
   }
 
-  request = @registry.schedule.requests[index]
-  Job {
-    index,
-    id: request.id,
-    question: protocol.question(request, @catalog, @registry.enrollment),
-  }
+  request = registry.schedule.requests[index]
+  Job { index, id: request.id, question: protocol.question(request, catalog, registry.enrollment) }
+}
+
+// The job has been handed out, and its request has been neither decided nor given up on.
+spec fn Dispatcher.awaits(self, job: Job) -> Bool {
+  @registry.schedule.stages.get(job.index) == :started
+    and not @abandoned.has(job.index)
+    and job.id == @registry.schedule.requests[job.index].id
+    and @questions.get(job.index) == job.question
+}
+
+// The pool owes one reply for each job that's awaited, and no others.
+spec fn Dispatcher.is_in_step(self, pool: Checkers) -> Bool {
+  every job: Job { pool.owes(job) == Int(@awaits(job)) }
+}
+
+// It's the same run, and no decision has been changed.
+pub spec fn Dispatcher.continues(self, earlier: Dispatcher) -> Bool {
+  identical(@catalog, earlier.catalog)
+    and identical(@registry.start, earlier.registry.start)
+    and @registry.schedule.requests == earlier.registry.schedule.requests
+    and every index, decision in earlier.registry.decisions {
+      decision is none or @registry.decisions.get(index) == some(decision)
+    }
 }

@@ -10,7 +10,12 @@ import tasks
 import ./checkers
 import ./dispatcher { Dispatcher }
 import ./input
+import ./registry
 import ./report
+
+// Requests are only started and decided by the dispatcher's loop, which the proofs are about.
+claim never uses registry.Registry.start_next except [dispatcher.Dispatcher.next_job]
+claim never uses registry.Registry.decide except [dispatcher.Dispatcher.record]
 
 // Checks enrollment requests on several checker processes, with no queue jumping.
 data Options {
@@ -65,6 +70,8 @@ fn load(options: Options) -> Dispatcher {
 }
 
 fn check_requests(edit run: Dispatcher, options: Options) {
+  proved require not run.registry.schedule.stages.has(:started)
+
   command = exec.any_program(options.checker.setting(), options.arguments.texts())
   pool = checkers.Options {
     command,

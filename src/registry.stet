@@ -29,6 +29,7 @@ pub type Registry {
 pub fn Registry.new(take enrollment: Enrollment, take requests: List<Request>) -> Registry {
   claim result.schedule.requests == old requests and identical(result.start, old enrollment)
   claim every decision in result.decisions { decision is none }
+  claim not result.schedule.stages.has(:started)
 
   decisions = List<Decision?>.filled(requests.size, none)
 
@@ -48,6 +49,7 @@ pub fn Registry.start_next(edit self) -> Size? {
 
   // A request that's free to go isn't held back, and none is handed out while it's being checked.
   claim (result is none) == not (old @schedule.stages).has(:ready)
+  claim if result is none { @schedule.stages == old @schedule.stages }
   claim if result is some(index) {
     (old @schedule.stages)[index] == :ready
       and @schedule.stages == (old @schedule.stages).with_item_at(index, :started)
@@ -81,6 +83,10 @@ pub fn Registry.decide(edit self, index: Size, take verdict: Decision) {
   require index < @schedule.stages.size and @schedule.stages[index] == :started
   claim identical(@start, old @start) and @schedule.requests == old @schedule.requests
   claim every other, before in old @decisions { other == index or @decisions[other] == before }
+  claim every other, before in old @schedule.stages {
+    other == index or (@schedule.stages[other] == :started) == (before == :started)
+  }
+
   claim @decisions[index] is some(decision)
     and results_from(decision, old verdict, is_possible(old @enrollment, @schedule.requests[index]))
 
