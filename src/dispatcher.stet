@@ -5,9 +5,9 @@ import ./checkers { Checkers, Job, Reply, replies_to }
 import ./enrollment { is_possible }
 import ./input { Catalog, University }
 import ./protocol
-import ./registry { Registry, results_from }
+import ./registry { Decision, Registry, results_from }
 import ./requests { Request }
-import ./turns { SerialRun, agrees, is_serial }
+import ./turns { SerialRun, agrees, is_serial, same_rosters }
 
 pub type Dispatcher {
   pub readonly catalog: Catalog,
@@ -20,12 +20,20 @@ pub type Dispatcher {
   failure_counts: Map<Size, Int> = Map(),
   // The question of each request that has been handed out. Every try uses the same one.
   questions: ProofOnly<SpecMap<Size, Text>> = proof_only(SpecMap<Size, Text>()),
+  // What the checker answered, for each request that has been decided.
+  verdicts: ProofOnly<SpecMap<Size, Decision>> = proof_only(SpecMap<Size, Decision>()),
 }
   claim every index, stage in @registry.schedule.stages {
     @questions.has(index) == (stage is :started | :finished)
+      and @verdicts.has(index) == (stage is :finished)
   }
 
   claim every index, _ in @abandoned { @registry.schedule.stages.get(index) == :started }
+
+  // Given a repeatable checker, the questions and decisions so far are those of one at a time.
+  claim every run: SerialRun {
+    if @has_same_checker(run) { @follows(run) }
+  }
 
 pub fn Dispatcher.new(take university: University, take requests: List<Request>) -> Dispatcher {
   claim result.registry.schedule.requests == old requests
@@ -136,6 +144,13 @@ fn Dispatcher.next_job(edit self) -> Job? {
   @start_times[index] = Clock.monotonic()
   job = job_for(@registry, @catalog, index)
   @questions = proof_only(@questions.with_entry(index, job.question))
+  prove every run: SerialRun {
+    if @has_same_checker(run) { @follows(run) }
+  } by {
+    prove (old self).has_same_checker(run)
+    prove agrees(@registry, run)
+  }
+
   job
 }
 
@@ -161,6 +176,7 @@ fn Dispatcher.record(edit self, reply: Reply, retries: Int) -> Bool {
     @registry.decisions[own] is some(decision)
       and results_from(decision, verdict, is_possible(old @registry.enrollment, request))
       and @registry.decisions == (old @registry.decisions).with_item_at(own, decision)
+      and @verdicts.get(own) == verdict
   }
 
   index = reply.job.index
@@ -168,6 +184,14 @@ fn Dispatcher.record(edit self, reply: Reply, retries: Int) -> Bool {
   match reply.outcome {
     :answered(verdict) => {
       @registry.decide(index, verdict)
+      @verdicts = proof_only(@verdicts.with_entry(index, verdict))
+      prove every run: SerialRun {
+        if @has_same_checker(run) { @follows(run) }
+      } by {
+        prove (old self).has_same_checker(run)
+        turns.sees_serial_facts(old @registry, @catalog, run, index)
+      }
+
       false
     }
     :failed(problem) => @count_failure(reply.job, problem, retries)
@@ -226,4 +250,32 @@ pub spec fn Dispatcher.continues(self, earlier: Dispatcher) -> Bool {
     and every index, decision in earlier.registry.decisions {
       decision is none or @registry.decisions.get(index) == some(decision)
     }
+}
+
+// The run handles the same input one request at a time, and wherever the two asked the same
+// question they got the same verdict. That's all that a repeatable checker has to do.
+pub spec fn Dispatcher.has_same_checker(self, run: SerialRun) -> Bool {
+  is_serial(run, @catalog, @registry.start, @registry.schedule.requests)
+    and every index in 0..@registry.schedule.requests.size {
+      if @verdicts.has(index) and @questions.get(index) == run.questions.get(index) {
+        @verdicts.get(index) == run.verdicts.get(index)
+      }
+    }
+}
+
+spec fn Dispatcher.follows(self, run: SerialRun) -> Bool {
+  agrees(@registry, run) and every index in 0..@registry.schedule.requests.size {
+    if @questions.has(index) { @questions.get(index) == run.questions.get(index) }
+  }
+}
+
+// The spec's main rule. It holds however the replies were ordered, and whichever checkers failed.
+pub proof fn matches_one_at_a_time(state: Dispatcher, run: SerialRun) {
+  require state.has_same_checker(run)
+  claim agrees(state.registry, run)
+  claim if not state.registry.decisions.has(none) {
+    run.enrollments.last() is some(final) and same_rosters(state.registry.enrollment, final)
+  }
+
+  if not state.registry.decisions.has(none) { turns.ends_alike(state.registry, state.catalog, run) }
 }

@@ -39,6 +39,36 @@ pub spec fn is_serial(
     }
 }
 
+// The obvious loop is such a run, so the claims that suppose one aren't empty. Nothing calls this.
+pub fn run_serially(
+  catalog: Catalog,
+  start: Enrollment,
+  requests: [Request],
+  verdicts: [Decision],
+) -> SerialRun {
+  require verdicts.size == requests.size
+  claim is_serial(result, catalog, start, requests) and result.verdicts == verdicts
+
+  var enrollments: List<Enrollment> = [start], questions = List<Text>()
+  for index, request in requests {
+    invariant enrollments.size == index + 1
+      and questions.size == index
+      and same_rosters(enrollments[0], start)
+    invariant every done in 0..index {
+      protocol.question(requests[done], catalog, enrollments[done]) returns _
+        and protocol.question(requests[done], catalog, enrollments[done]) == questions[done]
+        and is_step(enrollments[done], requests[done], verdicts[done], enrollments[done + 1])
+    }
+
+    var next = copy enrollments[index]
+    questions.push(protocol.question(request, catalog, next))
+    if verdicts[index].is_approved { _ = next.apply(request) }
+    enrollments.push(next)
+  }
+
+  SerialRun { enrollments, questions, verdicts: copy verdicts }
+}
+
 // A request is carried out if it's approved and possible, and otherwise nothing changes.
 spec fn is_step(
   before: Enrollment,
@@ -101,7 +131,25 @@ pub proof fn asks_in_turn(registry: Registry, catalog: Catalog, run: SerialRun, 
   )
 }
 
-proof fn sees_serial_facts(state: Registry, catalog: Catalog, run: SerialRun, index: Size) {
+// Once every request has been decided, the rosters are the serial run's final ones.
+pub proof fn ends_alike(state: Registry, catalog: Catalog, run: SerialRun) {
+  spec requests = state.schedule.requests
+
+  require is_serial(run, catalog, state.start, requests), agrees(state, run)
+  require not state.decisions.has(none)
+
+  claim run.enrollments.last() is some(final) and same_rosters(state.enrollment, final)
+
+  prove every student: Text {
+    every class: Text {
+      state.enrollment.has(student, class) == run.enrollments[requests.size].has(student, class)
+    }
+  } by {
+    same_seat(state, catalog, run, requests.size, student, class)
+  }
+}
+
+pub proof fn sees_serial_facts(state: Registry, catalog: Catalog, run: SerialRun, index: Size) {
   spec requests = state.schedule.requests
 
   require is_serial(run, catalog, state.start, requests), agrees(state, run)
