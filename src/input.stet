@@ -53,8 +53,13 @@ fn roster_mistake(class: Str, problem: Str) -> Mistake {
 
 // Reads a request from each line that isn't blank.
 pub fn read_requests(source: [u8], catalog: Catalog) -> List<Request> {
+  // An answer names its request by the id, so no two may share one.
+  claim if succeeds { have_distinct_ids(result) }
+
   var requests = List<Request>(), ids = Set<Text>(), line = 0
   for text in source.split('\n') {
+    invariant have_distinct_ids(requests) and every request in requests { ids.has(request.id) }
+
     line += 1
     if text.trim().is_empty() { continue }
     request = json.decode_strict<Request>(text) catch e { fail json_mistake(e, text, line) }
@@ -68,6 +73,12 @@ pub fn read_requests(source: [u8], catalog: Catalog) -> List<Request> {
   }
 
   requests
+}
+
+spec fn have_distinct_ids(requests: [Request]) -> Bool {
+  every later in 0..requests.size {
+    every earlier in 0..later { requests[earlier].id != requests[later].id }
+  }
 }
 
 fn Catalog.unknown_name(self, request: Request) -> Text? {

@@ -1,6 +1,7 @@
 // lanes --university FILE --requests FILE [OPTIONS] CHECKER [ARGUMENT...]
 //
 // Has several copies of CHECKER judge the requests, and prints a report. README.md has the formats.
+import children
 import cli
 import exec
 import io
@@ -16,6 +17,9 @@ import ./report
 // Requests are only started and decided by the dispatcher's loop, which the proofs are about.
 claim never uses registry.Registry.start_next except [dispatcher.Dispatcher.next_job]
 claim never uses registry.Registry.decide except [dispatcher.Dispatcher.record]
+
+// A checker is told nothing but its jobs' questions.
+claim never uses children.Children.send except [checkers.Checkers.send]
 
 // Checks enrollment requests on several checker processes, with no queue jumping.
 data Options {
@@ -88,6 +92,9 @@ fn check_requests(edit run: Dispatcher, options: Options) {
 
 // Prints the report, and returns the exit code.
 fn finish(run: Dispatcher, top: Int) -> u8 {
+  // A run that left a request undecided never looks like a success.
+  claim if result == 0 { not run.registry.decisions.has(none) }
+
   io.write_stdout(report.render(run, top)) catch e {
     return io.report(3, "lanes: the report is incomplete: {e}")
   }

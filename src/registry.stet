@@ -90,6 +90,19 @@ pub fn Registry.decide(edit self, index: Size, take verdict: Decision) {
   claim @decisions[index] is some(decision)
     and results_from(decision, old verdict, is_possible(old @enrollment, @schedule.requests[index]))
 
+  // Only an approval changes the rosters, so a swap never leaves its student in both classes or in
+  // neither.
+  claim if not is_approved(@decisions, index) { identical(@enrollment, old @enrollment) }
+  spec request = (old @schedule).requests[index]
+  claim if is_approved(@decisions, index)
+      and request.drop is some(from)
+      and request.add is some(to) {
+    (old @enrollment).has(request.student, from)
+      and not (old @enrollment).has(request.student, to)
+      and not @enrollment.has(request.student, from)
+      and @enrollment.has(request.student, to)
+  }
+
   var decision = verdict
   if decision.is_approved and @enrollment.apply(@schedule.requests[index]) is some(obstacle) {
     decision = Decision { is_approved: false, reason: obstacle.message }

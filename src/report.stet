@@ -38,6 +38,13 @@ fn section(name: Str, open: Str, items: [Text], close: Str) -> Text {
 }
 
 fn entry(run: Dispatcher, index: Size) -> Entry {
+  claim result.id == run.registry.schedule.requests[index].id
+  claim (result.outcome == :undecided) == (run.registry.decisions[index] is none)
+  claim if run.registry.decisions[index] is some(decision) {
+    (result.outcome == :approved) == decision.is_approved
+      and (result.reason else "") == decision.reason
+  }
+
   id = run.registry.schedule.requests[index].id
   decision = run.registry.decisions[index]
     else return Entry { id, outcome: :undecided, reason: why_undecided(run, index) }
