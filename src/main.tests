@@ -7,10 +7,12 @@ import tasks
 import server/scenarios { CommandResult, run_command, start_command, write_file }
 import ./protocol { Answer, Question }
 import ./requests { Request }
-import ./samples { Class, Sample, Seats, allows, one_at_a_time, roster_in, to_requests }
+import ./samples {
+  Class, Sample, Seats, allows, one_at_a_time, roster_in, share_something, to_requests,
+}
 
 // What the checker does about a request, besides applying `samples.allows`.
-type Quirk = sleeps(Duration) | crashes | babbles | quits_afterward
+type Quirk = sleeps(Duration) | crashes | babbles | rambles | quits_afterward
 
 shared port Lab = LabState { plan, begin, record, events }
 
@@ -38,6 +40,10 @@ fn checker(_name: Str) -> u8 {
       :sleeps(time) => { _ = tasks.sleep(time) }
       :crashes => return 9
       :babbles => io.write_stdout("thinking\n") catch _ { return 1 }
+      :rambles => {
+        io.write_stdout("x".repeat(1000)) catch _ { return 1 }
+        _ = tasks.sleep(1000h)
+      }
       :quits_afterward => {}
     }
 
@@ -201,6 +207,60 @@ test "whatever the checkers do, the report matches one at a time" (batch: Batch,
       == approvals.map(yes => if yes { "approved" } else { "denied" }).join(", ")
     for class in Class.all {
       expect report_of(result).rosters[class.name] == roster_in(seats, class.name)
+    }
+  })
+}
+
+// Whether a request gets an answer, or else how its first try fails.
+table Fate | quirk: Quirk {
+  quick    | :sleeps(1ms)
+  slow     | :sleeps(5s)
+  crash    | :crashes
+  ramble   | :rambles
+}
+
+type Fates = List<(Sample, Fate)> where it.size <= 12
+
+test "giving up holds back just what's behind, and a second run finishes the job" (
+  batch: Fates,
+  size: PoolSize,
+) with scenarios, Lab = LabState {} {
+  samples = batch.map(item => item.0)
+  requests = to_requests(samples)
+  var seats: Seats = [], left = List<Request>(), held = List<Text>()
+  outcomes = one_at_a_time(edit seats, requests).map(yes => if yes { "approved" } else { "denied" })
+  for index, (_, fate) in batch {
+    request = requests[index]
+    if left.any(earlier => share_something(earlier, request)) {
+      held.push(request.id)
+      left.push(request)
+    } else {
+      Lab.plan(request.id, fate.quirk)
+      if fate is :crash | :ramble { left.push(request) }
+    }
+  }
+
+  with_requests(samples, () => {
+    result = lanes("-j {size} --retries 0 --max-answer 100")
+    first = report_of(result)
+    expect result.exit_code == if left.is_empty() { 0 } else { 1 }
+    expect not held.any(id => Lab.events().has("ask {id}"))
+    for index, request in requests {
+      expected = if left.has(request) { "undecided" } else { outcomes[index] }
+      expect first.decisions[index].outcome == expected
+    }
+
+    // This is how README.md says to finish an incomplete run.
+    write_file("u", "{university.trim_suffix("}")}, \"rosters\": {json.encode(first.rosters)}}")
+    write_file("r", left.map(request => json.encode(request)).join("\n"))
+    second = report_of(lanes("-j {size}"))
+    expect second.decisions.size == left.size
+    for entry in second.decisions {
+      expect entry.outcome == outcomes[entry.id.to_int() else panic("an id is a position")]
+    }
+
+    for class in Class.all {
+      expect second.rosters[class.name] == roster_in(seats, class.name)
     }
   })
 }
