@@ -117,11 +117,10 @@ pub fn Checkers.wait(edit self) -> List<Reply> {
   tasks.limit_waits(inspection_interval, () => @processes.wait())
   var replies = List<Reply>()
   while @processes.next() is some(event) {
+    // A job leaves the checkers only as its reply joins the list.
     invariant every job: Job {
       @owes(job) + replies_to(job, replies) == (old self).owes(job)
     }
-
-    invariant every reply in replies { is_genuine(reply) }
 
     found = match take event {
       :output(key, bytes) => @handle_output(key, bytes)

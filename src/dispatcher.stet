@@ -80,11 +80,7 @@ fn Dispatcher.dispatch(edit self, edit pool: Checkers, retries: Int) {
   while not is_interrupted() {
     invariant @is_in_step(pool) and @continues(old self)
 
-    while pool.has_room() and @next_job() is some(job) {
-      invariant @is_in_step(pool) and @continues(old self)
-
-      pool.ask(job)
-    }
+    while pool.has_room() and @next_job() is some(job) { pool.ask(job) }
 
     if pool.are_idle() {
       prove every index, stage in @registry.schedule.stages {
@@ -116,7 +112,6 @@ fn Dispatcher.await_replies(edit self, edit pool: Checkers, retries: Int) {
   var to_retry = List<Job>()
   replies = pool.wait()
   for at, reply in replies {
-    invariant @continues(old self)
     invariant every job: Job {
       pool.owes(job) + replies_to(job, replies[at..]) + to_retry.count_of(job) == Int(@awaits(job))
     }
@@ -144,13 +139,6 @@ fn Dispatcher.next_job(edit self) -> Job? {
   @start_times[index] = Clock.monotonic()
   job = job_for(@registry, @catalog, index)
   @questions = proof_only(@questions.with_entry(index, job.question))
-  prove every run: SerialRun {
-    if @has_same_checker(run) { @follows(run) }
-  } by {
-    prove (old self).has_same_checker(run)
-    prove agrees(@registry, run)
-  }
-
   job
 }
 

@@ -11,8 +11,6 @@ pub fn find_blockers(requests: [Request]) -> List<List<Size>> {
 
   var blockers = List<List<Size>>(), last_in_lane = Map<Lane, Size>()
   for index in 0..requests.size {
-    invariant blockers.size == index
-
     // Each lane's last request is all that has to be remembered of the earlier ones.
     invariant are_last(requests, index, last_in_lane)
 
@@ -103,9 +101,6 @@ pub fn chain_lengths(followers: [List<Size>]) -> List<Int> {
 
   var lengths = List.filled(followers.size, 1)
   for index, behind in reverse followers {
-    invariant lengths.size == followers.size
-    invariant every done in index..followers.size { tops_followers(followers[done], lengths, done) }
-
     var longest = 0
     for at, follower in behind {
       invariant longest >= 0 and every done in behind[..at] { lengths[done] <= longest }

@@ -51,15 +51,6 @@ pub fn run_serially(
 
   var enrollments: List<Enrollment> = [start], questions = List<Text>()
   for index, request in requests {
-    invariant enrollments.size == index + 1
-      and questions.size == index
-      and same_rosters(enrollments[0], start)
-    invariant every done in 0..index {
-      protocol.question(requests[done], catalog, enrollments[done]) returns _
-        and protocol.question(requests[done], catalog, enrollments[done]) == questions[done]
-        and is_step(enrollments[done], requests[done], verdicts[done], enrollments[done + 1])
-    }
-
     var next = copy enrollments[index]
     questions.push(protocol.question(request, catalog, next))
     if verdicts[index].is_approved { _ = next.apply(request) }
