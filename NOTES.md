@@ -10,7 +10,8 @@
   isn't in? Every request goes to the checker, but such a one is denied whatever the checker says.
 - **What is "waiting" that a class causes?** The spec gives no measure. README.md gives ours.
 - **How long may an answer be?** The spec gives no limit, but a line that never ends would use up the
-  memory. So it's 1 MiB, and `--max-answer` changes that.
+  memory. So it's 1 MiB, and `--max-answer` changes that. Reasons are kept for the report, so a
+  checker that gives every request a huge one still needs that much memory.
 
 ## Rules that must always hold
 1. Nobody jumps the queue. A request isn't checked until every earlier one that shares its student

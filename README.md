@@ -59,19 +59,37 @@ One JSON object, on standard output. It's also printed after Ctrl-C, SIGTERM or 
   and `requests_held` counts them. This part depends on timing, so it varies between runs.
 
 ## What's proved and what's tested
-Proved of the scheduling and the rosters, for any requests and any order of answers:
-- A request isn't handed out until every earlier one that shares its student or a class has been
-  decided, and nothing else holds it back. A decision is never changed.
-- The rosters are always those from carrying out the approved requests one at a time in arrival
-  order. While a request is being checked, its student's classes and its classes' rosters are what
-  they would be in its turn. So a repeatable checker has the same facts to go on.
-- An approved swap changes both classes and nothing else, and a denied one changes nothing. A request
-  is approved exactly if the verdict was to approve it and it can be carried out.
-- Of the requests that are free to go, the one with the greatest chain length is handed out, and
-  between equals the earliest. Measuring the chains is only tested.
+These are proved for any requests, any order of replies and any failures of checkers.
+- **The queue.** A request isn't handed out until every earlier one that shares its student or a
+  class has been decided. The dispatcher never waits while a request is free to go and the pool says
+  that it has room. Counting that room is only tested.
+- **The order.** Of the requests that are free to go, the one at the head of the longest chain is
+  handed out, and between equals the earliest. A chain is a series of requests in arrival order, each
+  sharing a student or a class with the one before.
+- **One at a time.** If the checker gives the same answer to the same question, then every question is
+  byte for byte the one that it would get if the requests were handled one at a time, and every
+  decision is the one that would be made then. Once all are decided, the rosters match too. That a
+  question has the right facts in it is only tested, and so is the reason given for denying the
+  impossible.
+- **The rosters** are always those from carrying out the approved requests in arrival order, whatever
+  the checker answers. An approved swap changes both classes and nothing else, and a denied request
+  changes nothing. A request is approved exactly if its verdict approves it and it can be carried out.
+- **Failures.** A checker's failure decides nothing, changes no roster and lets no request go. A
+  request is only decided by a verdict that was read from a line with its id, and no two requests
+  share an id. A decision is never changed. Noticing a failure, and cutting each checker's output
+  into lines, are only tested.
+- **No request is lost.** If a run ends without a signal or a checker that can't start, each request
+  has been decided, has been given up on, or is behind an undecided one. That a run ends is only
+  tested, and so is the number of tries.
+- **The result.** A request's entry for the report has its own id and outcome, and its decision's
+  reason. A run that leaves a request undecided doesn't exit with 0. Putting the report together and
+  printing it are only tested.
 
-Only tested: reading the input, writing the facts into a question, reading answers, the processes,
-retries, timeouts, signals, the bottlenecks and the report. That includes that a crash is never taken
-for a decision. That only a request that's being checked gets decided is checked on every call. The
-tests compare whole runs with a one-at-a-time model, on a simulated machine and with 50,000 requests
-on real checkers that crash.
+The proofs start from the input as it was read. They take it that writing a question doesn't panic,
+as it would for an unknown student or class. Refusing those is only tested, like the rest of reading
+the input. That no more than `--checkers` run at once is checked whenever one is started.
+
+Also only tested: the processes, timeouts, the limit on a line, closed pipes, signals and the
+bottlenecks. The tests compare whole runs with a one-at-a-time model, on a simulated machine and with
+50,000 requests on real checkers that crash. Other real checkers flood their output or close their
+pipes.
