@@ -1,6 +1,7 @@
 import exec { FakeExec, FakeStreams, Script, ScriptStep, Scripts }
 import net
 import system { FakeLog }
+import tasks
 
 with Exec, Scripts = FakeExec.new(), Net = FakeStreams.new(), Log = FakeLog.new()
 
@@ -94,6 +95,13 @@ test "an answer that comes after the timeout's signal doesn't count" {
   checkers.ask(job(0))
   expect checkers.collect()
     == [Reply { job: job(0), outcome: :failed("the checker took too long") }]
+}
+
+test "the time spent starting other checkers isn't charged to the first" {
+  var checkers = checkers_that([:read_until("\n"), :stdout(approval(0)), :read_to_end])
+  checkers.ask(job(0))
+  _ = tasks.sleep(2m)
+  expect checkers.collect() == [Reply { job: job(0), outcome: :answered(approved) }]
 }
 
 // A script can't close a pipe, so this closes our end, as `Children` would.
