@@ -104,6 +104,48 @@ test "the time spent starting other checkers isn't charged to the first" {
   expect checkers.collect() == [Reply { job: job(0), outcome: :answered(approved) }]
 }
 
+type Seconds = Int where 0 <= it <= 200
+type Thinking = Int where 0 <= it <= 55
+type Delays = List<Seconds> where it.size <= 8
+
+// Waits for one reply. The dispatcher is busy elsewhere for each of the delays, before a wait.
+// Also returns the time that it spent in the waits.
+fn Checkers.collect_despite(edit self, delays: [Seconds]) -> (List<Reply>, Duration) {
+  var replies = List<Reply>(), waited = 0s, round = 0
+  while replies.is_empty() {
+    _ = tasks.sleep(1s * (delays.get(round) else 0))
+    round += 1
+    before = Clock.monotonic()
+    replies = @wait()
+    waited += Clock.monotonic() - before
+  }
+
+  (replies, waited)
+}
+
+test "an answer within the timeout counts, whenever the dispatcher is held up" (
+  thinking: Thinking,
+  delays: Delays,
+) {
+  var checkers = checkers_that([
+    :read_until("\n"),
+    :stdout(approval(0)[..5]),
+    :sleep(1s * thinking),
+    :stdout(approval(0)[5..]),
+    :read_to_end,
+  ])
+  checkers.ask(job(0))
+  expect checkers.collect_despite(delays).0 == [Reply { job: job(0), outcome: :answered(approved) }]
+}
+
+test "a silent checker is waited for as long as the timeout, and no longer" (delays: Delays) {
+  var checkers = checkers_that([:read_until("\n"), :sleep(1000h)])
+  checkers.ask(job(0))
+  (replies, waited) = checkers.collect_despite(delays)
+  expect replies == [Reply { job: job(0), outcome: :failed("the checker took too long") }]
+  expect 60s <= waited <= 62s
+}
+
 // A script can't close a pipe, so this closes our end, as `Children` would.
 // test/broken_checkers.py has real ones.
 test "a checker whose output closes has a moment to exit, and is then dismissed" {
