@@ -36,7 +36,10 @@
 - A checker that closes its output is stopped within a few seconds, and so is one that can't be sent
   its question because it has closed its input. One that closes its input later may still answer.
 - A checker that exits or closes a pipe between requests may cost the next request one of its tries.
-- An answer that comes after the timeout doesn't count.
+- A try is only timed while the dispatcher waits for its checkers, and not while it starts others,
+  is suspended or is stuck writing to its log. So the timeout comes later when it's very busy, and
+  otherwise up to a tenth late, or a second if that's less.
+- An answer doesn't count once its checker is being stopped, as after the timeout.
 - At the end, a checker has 2 seconds to exit after its input closes. One that's stopped gets SIGTERM,
   and SIGKILL 2 seconds later.
 - After a signal's report, the program ends by that signal. After SIGKILL there's no report, and

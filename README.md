@@ -13,7 +13,7 @@ the rest, those that unblock the longest chains go first. It runs on Linux.
 | `-r`, `--requests FILE` | The requests, in arrival order |
 | `-j`, `--checkers N` | How many checkers to run at once, 4 by default |
 | `--retries N` | How many more tries a request gets if its checker fails, 2 by default |
-| `--timeout DURATION` | How long one try may take, as in `30s`, including a new checker's start-up. There's no limit by default |
+| `--timeout DURATION` | How long one try may take, as in `30s`, including a new checker's start-up but not the dispatcher's own delays. There's no limit by default |
 | `--max-answer BYTES` | How long a checker's line may be, with its line ending. It's 1048576 (1 MiB) by default |
 | `--top N` | How many classes to list as bottlenecks, 10 by default |
 

@@ -33,7 +33,7 @@ pub data CannotStart { reason: Text }
 
 type State =
   | idle
-  | busy(job: Job, since: MonotonicTime)
+  | busy(job: Job, deadline: Duration)  // The deadline is a value of `Checkers.listened`.
   // It broke the protocol and is being stopped. Its job fails once it's gone.
   | stopping(job: Job?, problem: Text)
 
@@ -51,6 +51,9 @@ pub type Checkers {
   checkers: Map<Int, Checker> = Map(),
   next_key: Int = 0,
   next_inspection: MonotonicTime,
+  // The time spent waiting for the checkers, which is the clock for timeouts. At any other time no
+  // question is written and no answer is read, so a delay then isn't a checker's fault.
+  listened: Duration = 0s,
 }
   claim every key, _ in @checkers { key < @next_key }
 
@@ -114,7 +117,7 @@ pub fn Checkers.wait(edit self) -> List<Reply> {
   // A failure is never passed off as a verdict.
   claim every reply in result { is_genuine(reply) }
 
-  tasks.limit_waits(inspection_interval, () => @processes.wait())
+  @listen()
   var replies = List<Reply>()
   while @processes.next() is some(event) {
     // A job leaves the checkers only as its reply joins the list.
@@ -131,8 +134,19 @@ pub fn Checkers.wait(edit self) -> List<Reply> {
     if found is some(reply) { replies.push(reply) }
   }
 
+  @dismiss_overdue()
   if Clock.monotonic() >= @next_inspection { @inspect_pipes() }
   replies
+}
+
+// Writes and reads until there's an event, for at most a small part of the timeout.
+fn Checkers.listen(edit self) {
+  limit = (@options.timeout / 10).clamp(1ms, inspection_interval)
+  before = Clock.monotonic()
+  tasks.limit_waits(limit, () => @processes.wait())
+
+  // If it took longer than its limit, this process wasn't running, as after Ctrl-Z.
+  @listened += min(Clock.monotonic() - before, limit)
 }
 
 pub spec fn replies_to(job: Job, replies: [Reply]) -> Int {
@@ -222,8 +236,7 @@ fn Checkers.send(edit self, key: Int, take job: Job) {
   }
 
   sent = @processes.send(key, job.question)
-  @checkers[key].state = :busy(job, Clock.monotonic())
-  @processes.set_time_limit(key, @options.timeout)
+  @checkers[key].state = :busy(job, @listened + @options.timeout)
   match sent {
     :queued => {}
     :closed => @dismiss(key, "closed its input")
@@ -263,29 +276,37 @@ fn Checkers.read_reply(edit self, key: Int, edit unread: List<u8>) -> Reply? {
 
   if not has_line { return none }
 
-  reply = reply_from(checker.output.line(), checker.state, @options.timeout) catch e {
+  reply = reply_from(checker.output.line(), checker.state) catch e {
     @dismiss(key, e.problem)
     return none
   }
 
   checker.state = :idle
-  @processes.set_time_limit(key, forever)
   reply
 }
 
 data BadLine { problem: Text }
 
-fn reply_from(line: [u8], state: State, timeout: Duration) -> Reply {
-  :busy(job, since) = state else fail BadLine { problem: "wrote a line that wasn't asked for" }
-
-  // It may have been signaled by now, and what it says as it's interrupted isn't a verdict.
-  if Clock.monotonic() - since >= timeout { fail BadLine { problem: describe(:timed_out) } }
+fn reply_from(line: [u8], state: State) -> Reply {
+  :busy(job, _) = state else fail BadLine { problem: "wrote a line that wasn't asked for" }
 
   decision = protocol.read_answer(line, job.id) catch e {
     fail BadLine { problem: "gave a bad answer ({e.problem})" }
   }
 
   Reply { job, outcome: :answered(decision) }
+}
+
+fn Checkers.dismiss_overdue(edit self) {
+  claim every job: Job { @owes(job) == (old self).owes(job) }
+
+  for key in @checkers.keys() {
+    invariant every job: Job { @owes(job) == (old self).owes(job) }
+
+    if @checkers[key].state is :busy(_, deadline) and deadline <= @listened {
+      @dismiss(key, describe(:timed_out))
+    }
+  }
 }
 
 // Dismisses the checkers that can never answer. The pipes of one that's exiting close a moment
