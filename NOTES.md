@@ -42,6 +42,7 @@
 - An answer doesn't count once its checker is being stopped, as after the timeout.
 - At the end, a checker has 2 seconds to exit after its input closes. One that's stopped gets SIGTERM,
   and SIGKILL 2 seconds later.
-- After a signal's report, the program ends by that signal. After SIGKILL there's no report, and
-  nothing has been saved.
+- After a signal, the program waits for its report to be read, however long that takes, and then
+  ends by that signal. There's no report after SIGKILL, SIGQUIT or a second Ctrl-C, or after a signal
+  that comes while the input is being read, and nothing has been saved.
 - A class that held up no request isn't listed as a bottleneck.

@@ -48,7 +48,8 @@ held behind it. The rest carry on. A checker that's silent can't be told from a 
 `--timeout` stops it.
 
 ## Output
-One JSON object, on standard output. It's also printed after Ctrl-C, SIGTERM or SIGHUP.
+One JSON object, on standard output. It's also printed in full after Ctrl-C, SIGTERM or SIGHUP, which
+may take a few seconds while the checkers stop. A second Ctrl-C quits at once, and loses the report.
 
 - `decisions` has each request's `id`, its `outcome` (`approved`, `denied` or `undecided`) and any
   `reason`, in arrival order.

@@ -9,7 +9,7 @@ import ./protocol
 import ./registry { Decision }
 
 // How long a checker has to exit, once its input has closed or it has been sent SIGTERM.
-pub const grace = 2s
+const grace = 2s
 
 // How often the pipes are looked at, since `Children` has no event for the end of one.
 const inspection_interval = 1s

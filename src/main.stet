@@ -110,12 +110,13 @@ fn main() -> u8 {
     return io.report(2, "lanes: {system.unquoted_line(e.message)}")
   }
 
-  // A signal cancels the work, and the decisions that were made by then are still reported.
-  (_, received) = sockets.until_signal([:int, :term, :hup], checkers.grace + 15s, () => {
+  // A signal cancels the checking, but not the report, however slowly that's read. It's the only
+  // record of what was decided.
+  (exit_code, received) = sockets.until_signal([:int, :term, :hup], forever, () => {
     check_requests(edit run, options)
+    tasks.uncanceled(forever, () => finish(run, options.top))
   })
 
-  exit_code = finish(run, options.top)
   if received is some(signal) { Signals.exit_with_signal(signal) }
   exit_code
 }
