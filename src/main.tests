@@ -286,6 +286,18 @@ test "the class with the slowest queue is listed first" with scenarios, Lab = La
   })
 }
 
+test "a check that a signal cuts short has still caused waiting" with scenarios, Lab = LabState {} {
+  sim.set_max_delay(0ms)
+  Lab.plan("0", :sleeps(1h))
+  with_requests(last_seat, () => {
+    process = start_command("-u u -r r checker")
+    scenarios.wait(1m)
+    process.signal(:term)
+    expect process.wait_for_exit(10s) == 143
+    expect process.stdout().contains(`{"class":"art","waiting_ms":60000,"requests_held":2}`)
+  })
+}
+
 test "no requests need no checker" with scenarios, Lab = LabState {} {
   with_requests([], () => {
     expect report_of(lanes()).decisions.is_empty() and Exec.calls.is_empty()
