@@ -14,28 +14,43 @@ import ./samples {
 // What the checker does about a request, besides applying `samples.allows`.
 type Quirk = sleeps(Duration) | crashes | babbles | rambles | quits_afterward
 
-shared port Lab = LabState { plan, begin, record, events }
+shared port Lab = LabState { plan, begin, answer, events, check_time }
 
 // The quirks that have yet to be used for each id, and what the checkers have done, in order.
-type LabState { quirks: Map<Text, Deque<Quirk>> = Map(), log: List<Text> = [] }
+type LabState {
+  quirks: Map<Text, Deque<Quirk>> = Map(),
+  log: List<Text> = [],
+  first_asked: Map<Text, MonotonicTime> = Map(),
+  answered: Map<Text, MonotonicTime> = Map(),
+}
 
 fn LabState.plan(edit self, id: Str, quirk: Quirk) {
   @quirks.get_or_insert(id, Deque()).push_back(quirk)
 }
 
-fn LabState.record(edit self, event: Str) { @log.push(event) }
 fn LabState.events(self) -> List<Text> { @log }
 
-fn LabState.begin(edit self, id: Str) -> Quirk {
+fn LabState.begin(edit self, id: Str, now: MonotonicTime) -> Quirk {
   @log.push("ask {id}")
+  _ = @first_asked.get_or_insert(id, now)
   @quirks.get_or_insert(id, Deque()).pop_front() else :sleeps(1s)
+}
+
+fn LabState.answer(edit self, id: Str, now: MonotonicTime) {
+  @log.push("answer {id}")
+  @answered[id] = now
+}
+
+// How long the checkers have had this request for, if they've seen it.
+fn LabState.check_time(self, id: Str, now: MonotonicTime) -> Duration? {
+  (@answered.get(id) else now) - try @first_asked.get(id)
 }
 
 fn checker(_name: Str) -> u8 {
   var reader = io.stdin()
   while (reader.read_line() catch _ { return 1 }) is some(line) {
     question = json.decode<Question>(line) catch e { panic("a bad question: {e}") }
-    quirk = Lab.begin(question.id)
+    quirk = Lab.begin(question.id, Clock.monotonic())
     match quirk {
       :sleeps(time) => { _ = tasks.sleep(time) }
       :crashes => return 9
@@ -55,7 +70,7 @@ fn checker(_name: Str) -> u8 {
     }
 
     approved = allows(request, question.add?.roster.size else 0, question.student.classes.size)
-    Lab.record("answer {question.id}")
+    Lab.answer(question.id, Clock.monotonic())
     answer = Answer { id: question.id, approved, reason: if approved { none } else { "no room" } }
     io.write_stdout(json.encode(answer) + "\n") catch _ { return 1 }
     if quirk is :quits_afterward { break }
@@ -75,7 +90,13 @@ fn with_requests(samples: [Sample], scene: fn()) {
 
 fn lanes(options: Str = "") -> CommandResult { run_command("-u u -r r {options} checker") }
 
-data Report is Json { decisions: List<Entry>, rosters: Map<Text, List<Text>> }
+data Report is Json {
+  decisions: List<Entry>,
+  rosters: Map<Text, List<Text>>,
+  bottlenecks: List<Bottleneck>,
+}
+
+data Bottleneck { class: Text, waiting_ms: Int = 0, requests_held: Int = 0 }
 data Entry { id: Text, outcome: Text, reason: Text = "" }
 
 fn report_of(result: CommandResult) -> Report {
@@ -298,6 +319,44 @@ test "a check that a signal cuts short has still caused waiting" with scenarios,
   })
 }
 
+type Seconds = Int where 0 <= it <= 30
+
+test "however far a run gets, the bottlenecks add up the waiting that the checkers saw" (
+  batch: Batch,
+  size: PoolSize,
+  seconds: Seconds,
+) with scenarios, Lab = LabState {} {
+  sim.set_max_delay(0ms)
+  for index, (_, first, second) in batch {
+    for attempt in [first, second] { Lab.plan("{index}", attempt.quirk) }
+  }
+
+  samples = batch.map(item => item.0)
+  with_requests(samples, () => {
+    process = start_command("-u u -r r -j {size} --timeout 10s --retries 3 checker")
+    scenarios.wait(1s * seconds + 500ms)
+    stopped = Clock.monotonic()
+    if process.exit_code() is none { process.signal(:term) }
+    expect process.wait_for_exit(10s) is not none
+
+    listed = report_of(CommandResult { stdout: process.stdout() }).bottlenecks
+    for class in Class.all {
+      queue = to_requests(samples)
+        .filter(request => { request.add == class.name or request.drop == class.name })
+
+      var expected = Bottleneck { class: class.name }
+      for position in 0..queue.size {
+        ahead = queue[..position].filter_map(request => Lab.check_time(request.id, stopped))
+        expected.waiting_ms += ahead.sum(time => time.ms())
+        expected.requests_held += Int(not ahead.is_empty())
+      }
+
+      expect listed.filter(entry => entry.class == class.name)
+        == if expected.requests_held > 0 { [expected] } else { [] }
+    }
+  })
+}
+
 test "no requests need no checker" with scenarios, Lab = LabState {} {
   with_requests([], () => {
     expect report_of(lanes()).decisions.is_empty() and Exec.calls.is_empty()
@@ -311,6 +370,13 @@ test "a checker that can't start decides nothing" with scenarios, Lab = LabState
     expect result.exit_code == 1 and report_of(result).outcomes() == "the run stopped early"
     expect result.stderr
       == "lanes: can't start checker: no such file or folder\nlanes: undecided requests: 1 of 1\n"
+  })
+}
+
+test "a request that reached no checker has caused no waiting" with scenarios, Lab = LabState {} {
+  with_requests(last_seat, () => {
+    Exec.only_scripts = true
+    expect report_of(lanes()).bottlenecks.is_empty()
   })
 }
 
