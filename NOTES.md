@@ -45,4 +45,5 @@
 - After a signal, the program waits for its report to be read, however long that takes, and then
   ends by that signal. There's no report after SIGKILL, SIGQUIT or a second Ctrl-C, or after a signal
   that comes while the input is being read, and nothing has been saved.
-- A class that held up no request isn't listed as a bottleneck.
+- A class that held up no request isn't listed as a bottleneck. A check causes waiting through all
+  its tries, until its request is decided or given up on, or the run stops.

@@ -14,8 +14,10 @@ pub type Dispatcher {
   pub readonly registry: Registry,
   // The requests that were given up on, each with its last failure. They stay in their lanes.
   pub readonly abandoned: Map<Size, Text> = Map(),
-  // The time from when each request was first sent to a checker until its latest reply.
+  // The time from when each request was first sent to a checker until it was decided or given up
+  // on, or the run stopped.
   pub readonly check_times: Map<Size, Duration> = Map(),
+  // When each check that's still going began.
   start_times: Map<Size, MonotonicTime> = Map(),
   failure_counts: Map<Size, Int> = Map(),
   // The question of each request that has been handed out. Every try uses the same one.
@@ -59,11 +61,22 @@ pub fn Dispatcher.run(edit self, options: checkers.Options, retries: Int) {
 
   var pool = Checkers.new(options)
   @dispatch(edit pool, retries) catch e {
-    pool.shut_down()
+    @wind_up(edit pool)
     fail e
   }
 
+  @wind_up(edit pool)
+}
+
+// The checks that are cut short have held up their classes until now.
+fn Dispatcher.wind_up(edit self, edit pool: Checkers) {
+  for index in @start_times.keys() { @stop_timing(index) }
   pool.shut_down()
+}
+
+fn Dispatcher.stop_timing(edit self, index: Size) {
+  start = @start_times.swap_remove(index) else panic("a check is timed from when it's first sent")
+  @check_times[index] = Clock.monotonic() - start
 }
 
 fn Dispatcher.dispatch(edit self, edit pool: Checkers, retries: Int) {
@@ -80,7 +93,11 @@ fn Dispatcher.dispatch(edit self, edit pool: Checkers, retries: Int) {
   while not is_interrupted() {
     invariant @is_in_step(pool) and @continues(old self)
 
-    while pool.has_room() and @next_job() is some(job) { pool.ask(job) }
+    while pool.has_room() and @next_job() is some(job) {
+      index = job.index
+      pool.ask(job)
+      @start_times[index] = Clock.monotonic()
+    }
 
     if pool.are_idle() {
       prove every index, stage in @registry.schedule.stages {
@@ -136,7 +153,6 @@ fn Dispatcher.next_job(edit self) -> Job? {
   claim every job: Job { @awaits(job) == ((old self).awaits(job) or result == job) }
 
   index = try @registry.start_next()
-  @start_times[index] = Clock.monotonic()
   job = job_for(@registry, @catalog, index)
   @questions = proof_only(@questions.with_entry(index, job.question))
   job
@@ -168,9 +184,9 @@ fn Dispatcher.record(edit self, reply: Reply, retries: Int) -> Bool {
   }
 
   index = reply.job.index
-  @check_times[index] = Clock.monotonic() - @start_times[index]
   match reply.outcome {
     :answered(verdict) => {
+      @stop_timing(index)
       @registry.decide(index, verdict)
       @verdicts = proof_only(@verdicts.with_entry(index, verdict))
       prove every run: SerialRun {
@@ -192,7 +208,10 @@ fn Dispatcher.count_failure(edit self, job: Job, problem: Str, retries: Int) -> 
 
   @failure_counts.get_or_insert(job.index, 0) += 1
   should_retry = @failure_counts[job.index] <= retries
-  if not should_retry { @abandoned[job.index] = problem }
+  if not should_retry {
+    @stop_timing(job.index)
+    @abandoned[job.index] = problem
+  }
 
   next_step: LogLine = if should_retry { "trying again" } else { "giving up" }
   Log.line("lanes: request {job.id}: {system.unquoted_line(problem)}; {next_step}")

@@ -33,6 +33,7 @@ fn LabState.events(self) -> List<Text> { @log }
 fn LabState.begin(edit self, id: Str, now: MonotonicTime) -> Quirk {
   @log.push("ask {id}")
   _ = @first_asked.get_or_insert(id, now)
+  _ = @answered.swap_remove(id)  // It's being asked again, so an earlier answer didn't count.
   @quirks.get_or_insert(id, Deque()).pop_front() else :sleeps(1s)
 }
 
@@ -315,7 +316,7 @@ test "a check that a signal cuts short has still caused waiting" with scenarios,
     scenarios.wait(1m)
     process.signal(:term)
     expect process.wait_for_exit(10s) == 143
-    expect process.stdout().contains(`{"class":"art","waiting_ms":60000,"requests_held":2}`)
+    expect process.stdout().contains(`{"class":"art","waiting_ms":120000,"requests_held":2}`)
   })
 }
 
@@ -370,6 +371,16 @@ test "a checker that can't start decides nothing" with scenarios, Lab = LabState
     expect result.exit_code == 1 and report_of(result).outcomes() == "the run stopped early"
     expect result.stderr
       == "lanes: can't start checker: no such file or folder\nlanes: undecided requests: 1 of 1\n"
+  })
+}
+
+test "a request causes no more waiting once it's given up on" with scenarios, Lab = LabState {} {
+  sim.set_max_delay(0ms)
+  Lab.plan("0", :rambles)
+  Lab.plan("3", :sleeps(1m))
+  with_requests(last_seat, () => {
+    expect report_of(lanes("--retries 0 --max-answer 100")).bottlenecks
+      == [Bottleneck { class: "art", waiting_ms: 0, requests_held: 2 }]
   })
 }
 
