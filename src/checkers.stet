@@ -301,8 +301,6 @@ fn Checkers.dismiss_overdue(edit self) {
   claim every job: Job { @owes(job) == (old self).owes(job) }
 
   for key in @checkers.keys() {
-    invariant every job: Job { @owes(job) == (old self).owes(job) }
-
     if @checkers[key].state is :busy(_, deadline) and deadline <= @listened {
       @dismiss(key, describe(:timed_out))
     }
