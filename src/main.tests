@@ -421,6 +421,10 @@ test "whatever fails on the machine, nobody jumps the queue" with scenarios, Lab
     decided = art.count(outcome => outcome != "undecided")
     expect art[..decided].join(" ") == ["approved", "approved", "denied"][..decided].join(" ")
     expect report.rosters["art"].join(" ") == ["ann", "bo"].first_items(decided).join(" ")
-    expect (result.exit_code == 0) == report.decisions.all(entry => entry.outcome != "undecided")
+
+    // SIGKILL may come between the report and the exit, and then the code isn't the program's.
+    if result.exit_code != 137 {
+      expect (result.exit_code == 0) == report.decisions.all(entry => entry.outcome != "undecided")
+    }
   })
 }
