@@ -10,8 +10,21 @@
   isn't in? Every request goes to the checker, but such a one is denied whatever the checker says.
 - **What is "waiting" that a class causes?** The spec gives no measure. README.md gives ours.
 - **How long may an answer be?** The spec gives no limit, but a line that never ends would use up the
-  memory. So it's 1 MiB, and `--max-answer` changes that. Reasons are kept for the report, so a
-  checker that gives every request a huge one still needs that much memory.
+  memory. So it's 1 MiB, and `--max-answer` changes that. Reasons are kept whole for the report,
+  which takes about four times their size in memory: 1.9 GB for 500 reasons of 1 MB. They could be
+  cut short instead.
+- **Should a run go on with fewer checkers if one can't be started?** It stops and reports what was
+  decided, even if the others are working, as when `-j 400` meets a hard limit of 1,024 open files or
+  the checker's file is being rewritten. Going on would finish the batch, but more slowly than asked.
+- **Should there be a default timeout?** Any limit could cut off a checker that's just slow, so
+  there's none. Without `--timeout`, a checker that hangs, even one that has closed its input unread,
+  keeps the run waiting until it gets a signal.
+- **Should a request lose a try to a checker that was already leaving?** One that exits or closes a
+  pipe just after an answer looks like a crash on the next request. A retry gets a new checker, so it
+  costs at most one try, but with `--retries 0` that leaves the request undecided. A free retry would
+  mend that, but `--retries 0` would no longer mean that nothing is asked twice.
+- **Should a second Ctrl-C lose the report?** It does, since it's the way out if nobody is reading
+  the output. Saving each decision as it's made would keep them, even through SIGKILL.
 
 ## Rules that must always hold
 1. Nobody jumps the queue. A request isn't checked until every earlier one that shares its student
@@ -31,11 +44,8 @@
 - Names are compared exactly. Rosters and a student's classes are sorted by name, byte by byte.
 - A question has no rosters for the student's other classes, since those depend on timing.
 - Checkers are started only as they're needed. They share the dispatcher's standard error.
-- If a checker can't be started at all, as when it's missing or too many files are open, the run
-  stops and reports what was decided.
 - A checker that closes its output is stopped within a few seconds, and so is one that can't be sent
   its question because it has closed its input. One that closes its input later may still answer.
-- A checker that exits or closes a pipe between requests may cost the next request one of its tries.
 - A try is only timed while the dispatcher waits for its checkers, and not while it starts others,
   is suspended or is stuck writing to its log. So the timeout comes later when it's very busy, and
   otherwise up to a tenth late, or a second if that's less.
