@@ -422,8 +422,8 @@ test "whatever fails on the machine, nobody jumps the queue" with scenarios, Lab
     expect art[..decided].join(" ") == ["approved", "approved", "denied"][..decided].join(" ")
     expect report.rosters["art"].join(" ") == ["ann", "bo"].first_items(decided).join(" ")
 
-    // SIGKILL may come between the report and the exit, and then the code isn't the program's.
-    if result.exit_code != 137 {
+    // SIGKILL or SIGTERM may come once everything is decided, and the run then ends by that signal.
+    if result.exit_code is not 137 | 143 {
       expect (result.exit_code == 0) == report.decisions.all(entry => entry.outcome != "undecided")
     }
   })
