@@ -86,10 +86,10 @@ These are proved for any requests, any order of replies and any failures of chec
   reason. Exit code 0 is never chosen for a run that leaves a request undecided. Putting the report
   together, printing it and exiting with the chosen code are only tested.
 
-The proofs start from the input as it was read. None says that a working checker ever gets a request
-decided, which is only tested. The proofs take it that writing a question doesn't panic, as it would
-for an unknown student or class. Refusing those is only tested, like the rest of reading the input.
-That no more than `--checkers` run at once is checked whenever one is started.
+The proofs start from the input as it was read. They take it that writing a question doesn't panic,
+as it would for an unknown student or class. Refusing those is only tested, like the rest of reading
+the input. That no more than `--checkers` run at once is checked whenever one is started. That a
+good answer is never taken for a failure is only tested.
 
 Also only tested: the processes, timeouts, the limit on a line, closed pipes, signals and the
 bottlenecks. The tests compare whole runs with a one-at-a-time model, on a simulated machine and with
