@@ -15,7 +15,7 @@ the rest, those that unblock the longest chains go first. It runs on Linux.
 | `--retries N` | How many more tries a request gets if its checker fails, 2 by default |
 | `--timeout DURATION` | How long one try may take, as in `30s`, including a new checker's start-up but not the dispatcher's own delays. There's no limit by default |
 | `--max-answer BYTES` | How long a checker's line may be, with its line ending. It's 1048576 (1 MiB) by default |
-| `--top N` | How many classes to list as bottlenecks, 10 by default |
+| `--top N` | How many classes to list as bottlenecks, 10 by default. With 0, reports can be compared |
 
 It exits with 0 if every request was decided, 1 if some weren't, 2 for a bad option or input, and 3
 if the report couldn't be written.

@@ -29,7 +29,7 @@ data Options {
   retries: Retries = 2,         // how many more tries a request gets if its checker fails
   timeout: Timeout?,            // how long a checker may take over one request, as in 30s
   max_answer: Bytes = 1 << 20,  // how long a checker's answer may be
-  top: Count = 10,              // how many of the classes that caused the most waiting to list
+  top: Limit = 10,              // how many of the classes that caused the most waiting to list
   checker: cli.Setting,         // the program that judges requests
   arguments: cli.Rest,          // its arguments
 }
@@ -47,6 +47,7 @@ Options is cli.Cli {
 }
 
 type Count = Int where it >= 1
+type Limit = Int where it >= 0
 type Bytes = Size where it >= 1
 type Retries = Int where it >= 0
 type Timeout = Duration where it > 0s, "must be more than 0s"

@@ -308,6 +308,14 @@ test "the class with the slowest queue is listed first" with scenarios, Lab = La
   })
 }
 
+test "--top 0 lists no bottlenecks" with scenarios, Lab = LabState {} {
+  with_requests(last_seat, () => {
+    expect lanes("--top 0").stdout.ends_with("  \"bottlenecks\": []\n}\n")
+    expect lanes("--top {Int.max_value()}").stdout.contains(`{"class":"art",`)
+    expect lanes("--top -1").exit_code == 2
+  })
+}
+
 test "a check that a signal cuts short has still caused waiting" with scenarios, Lab = LabState {} {
   sim.set_max_delay(0ms)
   Lab.plan("0", :sleeps(1h))
