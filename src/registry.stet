@@ -77,6 +77,24 @@ pub fn Registry.start_next(edit self) -> Size? {
   @schedule.start_next()
 }
 
+// Starts a request that's free to go and needs no checker, so it needn't wait for longer chains.
+pub fn Registry.start_one(edit self, index: Size) {
+  require index < @schedule.stages.size and @schedule.stages[index] == :ready
+  claim identical(@start, old @start)
+    and @schedule.requests == old @schedule.requests
+    and @decisions == old @decisions
+  claim @schedule.stages == (old @schedule.stages).with_item_at(index, :started)
+
+  // Nobody jumps the queue.
+  claim every earlier in 0..index {
+    if conflict(@schedule.requests[earlier], @schedule.requests[index]) {
+      @decisions[earlier] is not none
+    }
+  }
+
+  @schedule.start_one(index)
+}
+
 // Records the checker's verdict on a started request, and lets those behind it go. An approval of
 // something that can't be carried out becomes a denial.
 pub fn Registry.decide(edit self, index: Size, take verdict: Decision) {

@@ -16,7 +16,8 @@ pub type Schedule {
   pub readonly stages: List<Stage>,
   pub readonly blockers: List<List<Size>>,
   pub readonly chain_lengths: List<Int>,
-  followers: List<List<Size>>,
+  pub readonly followers: List<List<Size>>,
+  // It also keeps those that `start_one` took, until they come to the top.
   ready: Heap<Candidate>,
 }
   claim @stages.size == @requests.size and @chain_lengths.size == @requests.size
@@ -79,15 +80,22 @@ pub fn Schedule.start_next(edit self) -> Size? {
     }
   }
 
-  prove every at, stage in @stages {
-    if stage == :ready {
-      @ready.items().has(Candidate { index: at, chain_length: @chain_lengths[at] })
+  loop {
+    Candidate { index, .. } = try @ready.pop(goes_first)
+    if @stages[index] == :ready {
+      @stages[index] = :started
+      return index
     }
   }
+}
 
-  Candidate { index, .. } = try @ready.pop(goes_first)
+// Starts a request that's free to go, whatever its chain.
+pub fn Schedule.start_one(edit self, index: Size) {
+  require index < @stages.size and @stages[index] == :ready
+  claim @requests == old @requests and @chain_lengths == old @chain_lengths
+  claim @stages == (old @stages).with_item_at(index, :started)
+
   @stages[index] = :started
-  index
 }
 
 pub fn Schedule.finish(edit self, index: Size) {
@@ -143,18 +151,17 @@ spec fn have_finished(indexes: [Size], stages: [Stage]) -> Bool {
   every index in indexes { index < stages.size and stages[index] == :finished }
 }
 
-// The heap has each ready request once, and nothing else.
+// The heap has each ready request, and ranks every request by its own chain.
 spec fn holds_the_ready(items: [Candidate], stages: [Stage], chain_lengths: [Int]) -> Bool {
-  stages.size <= chain_lengths.size and every candidate: Candidate {
-    items.count_of(candidate)
-      == if candidate.index < stages.size
-          and stages[candidate.index] == :ready
-          and candidate.chain_length == chain_lengths[candidate.index] {
-            1
-          } else {
-            0
-          }
-  }
+  stages.size == chain_lengths.size
+    and (every item in items {
+      item.index < stages.size and item.chain_length == chain_lengths[item.index]
+    })
+    and every index in 0..stages.size {
+      if stages[index] == :ready {
+        items.has(Candidate { index, chain_length: chain_lengths[index] })
+      }
+    }
 }
 
 // If only free requests have finished, it's enough to look at a request's blockers.

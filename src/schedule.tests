@@ -34,9 +34,17 @@ test "the head of a long chain goes before an earlier request that holds up noth
   expect schedule.start_next() == 1 and schedule.start_next() == 0
 }
 
+test "a request that was started by itself isn't handed out again" {
+  var schedule = Schedule.new(to_requests([:add(:ann, :art), :add(:bo, :bio), :add(:cy, :bio)]))
+  schedule.start_one(1)
+  expect schedule.start_next() == 0 and schedule.start_next() is none
+  schedule.finish(1)
+  expect schedule.start_next() == 2
+}
+
 expect Schedule.new([]).stages.is_empty()
 
-type Step = start | finish(u8)
+type Step = start | start_one(u8) | finish(u8)
 
 test "the schedule agrees with comparing every pair" (samples: List<Sample>, steps: List<Step>) {
   requests = to_requests(samples)
@@ -61,6 +69,13 @@ test "the schedule agrees with comparing every pair" (samples: List<Sample>, ste
 
         expect schedule.start_next() == best
         if best is some(index) { running.push(index) }
+      }
+      :start_one(choice) => if not requests.is_empty() {
+        index = Int(choice) % requests.size
+        if schedule.stages[index] == :ready {
+          schedule.start_one(index)
+          running.push(index)
+        }
       }
       :finish(choice) => if not running.is_empty() {
         index = running.remove(Int(choice) % running.size)
