@@ -1,7 +1,9 @@
-// Reads the university's file and the requests. Any mistake is found before a checker starts.
+// Reads the university, the requests and the rulings. Any mistake is found before a checker starts.
 import json { Json, RawJson }
 import ./enrollment { Enrollment }
-import ./requests { Name, Request }
+import ./protocol { Answer }
+import ./registry { Decision }
+import ./requests { Name, Request, positions_by_id }
 
 // The facts that no request changes. Only the checker knows what they mean.
 pub data Catalog { students: Map<Name, RawJson>, classes: Map<Name, RawJson> }
@@ -73,6 +75,27 @@ pub fn read_requests(source: [u8], catalog: Catalog) -> List<Request> {
   }
 
   requests
+}
+
+// Reads a ruling from each line that isn't blank, and returns them by their requests' positions.
+pub fn read_rulings(source: [u8], requests: [Request]) -> Map<Size, Decision> {
+  positions = positions_by_id(requests)
+  var rulings = Map<Size, Decision>(), line = 0
+  for text in source.split('\n') {
+    line += 1
+    if text.trim().is_empty() { continue }
+    ruling = json.decode_strict<Answer>(text) catch e { fail json_mistake(e, text, line) }
+
+    id = json.quote(ruling.id)
+    index = positions.get(ruling.id) else fail Mistake { line, message: "unknown request {id}" }
+    if rulings.has(index) {
+      fail Mistake { line, message: "{id} has already been ruled on" }
+    }
+
+    rulings[index] = Decision { is_approved: ruling.approved, reason: ruling.reason else "" }
+  }
+
+  rulings
 }
 
 spec fn have_distinct_ids(requests: [Request]) -> Bool {

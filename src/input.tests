@@ -63,3 +63,40 @@ test "a misspelled field doesn't turn a swap into an add" {
   expect requests_problem(`{"id": "a", "student": "bo", "add": "art", "dorp": "bio"}`)
     == "1: dorp isn't allowed here. Did you mean drop?"
 }
+
+const two_requests: List<Request> = [
+  Request { id: "a", student: "bo", add: "art" },
+  Request { id: "b", student: "ann", add: "art" },
+]
+
+fn rulings_problem(source: Str) -> Text {
+  _ = read_rulings(source, two_requests) catch e { return "{e.line else 0}: {e.message}" }
+  "none"
+}
+
+test "rulings are read in any order, past blank lines and CR LF" {
+  source = `{"id": "b", "approved": true, "reason": "by phone"}`
+    + "\r\n \r\n"
+    + `{"id": "a", "approved": false, "reason": null}`
+  rulings = read_rulings(source, two_requests)
+  expect rulings.size == 2 and rulings[0] == Decision { is_approved: false }
+  expect rulings[1] == Decision { is_approved: true, reason: "by phone" }
+}
+
+test "mistakes in rulings" {
+  good = `{"id": "a", "approved": true}`
+  expect rulings_problem("") == "none"
+  expect rulings_problem("{good}\n\n{good}") == `3: "a" has already been ruled on`
+  expect rulings_problem(`{"id": "c", "approved": true}`) == `1: unknown request "c"`
+  expect rulings_problem("\n" + `{"id": "a", "approved": true, "raeson": "x"}`)
+    == "2: raeson isn't allowed here. Did you mean reason?"
+  for line in [
+    "yes",
+    `{"id": "b"}`,
+    `{"id": "b", "approved": "no"}`,
+    `{"id": "b", "approved": false, "approved": true}`,
+    `{"id": "b", "approved": true`,
+  ] {
+    expect rulings_problem("{good}\n{line}\n").starts_with("2: ")
+  }
+}

@@ -29,6 +29,12 @@ pub fn Request.lanes(self) -> List<Lane> {
   lanes
 }
 
+pub fn positions_by_id(requests: [Request]) -> Map<Text, Size> {
+  var positions = Map<Text, Size>()
+  for index, request in requests { positions[request.id] = index }
+  positions
+}
+
 pub spec fn is_in(request: Request, lane: Lane) -> Bool {
   match lane {
     :student(student) => request.student == student
