@@ -12,6 +12,10 @@ import ./turns { SerialRun, agrees, is_serial, same_rosters }
 pub type Dispatcher {
   pub readonly catalog: Catalog,
   pub readonly registry: Registry,
+  // The registrar's verdicts, which take the place of a checker's.
+  pub readonly rulings: Map<Size, Decision>,
+  // The requests with rulings whose turns may have come.
+  to_rule: List<Size>,
   // The requests that were given up on, each with its last failure. They stay in their lanes.
   pub readonly abandoned: Map<Size, Text> = Map(),
   // The time from when each request was first sent to a checker until it was decided or given up
@@ -22,7 +26,7 @@ pub type Dispatcher {
   failure_counts: Map<Size, Int> = Map(),
   // The question of each request that has been handed out. Every try uses the same one.
   questions: ProofOnly<SpecMap<Size, Text>> = proof_only(SpecMap<Size, Text>()),
-  // What the checker answered, for each request that has been decided.
+  // What the checker or the registrar said, for each request that has been decided.
   verdicts: ProofOnly<SpecMap<Size, Decision>> = proof_only(SpecMap<Size, Decision>()),
 }
   claim every index, stage in @registry.schedule.stages {
@@ -37,14 +41,19 @@ pub type Dispatcher {
     if @has_same_checker(run) { @follows(run) }
   }
 
-pub fn Dispatcher.new(take university: University, take requests: List<Request>) -> Dispatcher {
+pub fn Dispatcher.new(
+  take university: University,
+  take requests: List<Request>,
+  take rulings: Map<Size, Decision>,
+) -> Dispatcher {
   claim result.registry.schedule.requests == old requests
     and identical(result.registry.start, old university.enrollment)
     and identical(result.catalog, old university.catalog)
   claim every stage in result.registry.schedule.stages { stage is :held | :ready }
 
   University { catalog, enrollment } = take university
-  Dispatcher { catalog, registry: Registry.new(enrollment, requests) }
+  to_rule = rulings.keys()
+  Dispatcher { catalog, registry: Registry.new(enrollment, requests), rulings, to_rule }
 }
 
 // Works until nothing more can be decided. If it fails, the decisions so far still stand.
@@ -52,10 +61,15 @@ pub fn Dispatcher.run(edit self, options: checkers.Options, retries: Int) {
   proved require not @registry.schedule.stages.has(:started)
   claim @continues(old self)
 
-  // A request is only decided by a checker's verdict on that request, and never by a failure.
+  // A request is only decided by its ruling, or else by a checker's verdict on that request, and
+  // never by a failure.
   claim before Registry.decide(_, index, verdict) {
-    last Checkers.wait returned replies and any reply in replies {
-      reply.job.index == index and reply.outcome == :answered(verdict)
+    if (old @rulings).get(index) is some(ruling) {
+      verdict == ruling
+    } else {
+      last Checkers.wait returned replies and any reply in replies {
+        reply.job.index == index and reply.outcome == :answered(verdict)
+      }
     }
   }
 
@@ -93,6 +107,12 @@ fn Dispatcher.dispatch(edit self, edit pool: Checkers, retries: Int) {
   while not is_interrupted() {
     invariant @is_in_step(pool) and @continues(old self)
 
+    // The rulings go first, so that `next_job` can't hand one of their requests to a checker.
+    if not @to_rule.is_empty() {
+      @apply_rulings()
+      continue
+    }
+
     while pool.has_room() and @next_job() is some(job) {
       index = job.index
       pool.ask(job)
@@ -117,6 +137,16 @@ fn Dispatcher.dispatch(edit self, edit pool: Checkers, retries: Int) {
 
 // A claim can name this, and can't name the calls of `tasks`.
 fn is_interrupted() -> Bool { tasks.is_canceled() }
+
+// Decides the requests with rulings that are free to go.
+fn Dispatcher.apply_rulings(edit self) {
+  while @to_rule.pop() is some(index) {
+    if @registry.schedule.stages[index] == :ready {
+      _ = @start_one(index)
+      @decide(index, @rulings[index])
+    }
+  }
+}
 
 fn Dispatcher.await_replies(edit self, edit pool: Checkers, retries: Int) {
   // Nothing that's free to go is left waiting while there's room for it.
@@ -158,6 +188,14 @@ fn Dispatcher.next_job(edit self) -> Job? {
   job
 }
 
+// Starts a request that's free to go and needs no checker.
+fn Dispatcher.start_one(edit self, index: Size) -> Job {
+  @registry.start_one(index)
+  job = job_for(@registry, @catalog, index)
+  @questions = proof_only(@questions.with_entry(index, job.question))
+  job
+}
+
 // Returns true if the job failed and should be tried again.
 fn Dispatcher.record(edit self, reply: Reply, retries: Int) -> Bool {
   spec own = reply.job.index
@@ -187,18 +225,25 @@ fn Dispatcher.record(edit self, reply: Reply, retries: Int) -> Bool {
   match reply.outcome {
     :answered(verdict) => {
       @stop_timing(index)
-      @registry.decide(index, verdict)
-      @verdicts = proof_only(@verdicts.with_entry(index, verdict))
-      prove every run: SerialRun {
-        if @has_same_checker(run) { @follows(run) }
-      } by {
-        prove (old self).has_same_checker(run)
-        turns.sees_serial_facts(old @registry, @catalog, run, index)
-      }
-
+      @decide(index, verdict)
       false
     }
     :failed(problem) => @count_failure(reply.job, problem, retries)
+  }
+}
+
+fn Dispatcher.decide(edit self, index: Size, verdict: Decision) {
+  @registry.decide(index, verdict)
+  @verdicts = proof_only(@verdicts.with_entry(index, verdict))
+  for follower in @registry.schedule.followers[index] {
+    if @rulings.has(follower) { @to_rule.push(follower) }
+  }
+
+  prove every run: SerialRun {
+    if @has_same_checker(run) { @follows(run) }
+  } by {
+    prove (old self).has_same_checker(run)
+    turns.sees_serial_facts(old @registry, @catalog, run, index)
   }
 }
 

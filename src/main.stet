@@ -16,7 +16,8 @@ import ./report
 
 // Requests are only started and decided by the dispatcher's loop, which the proofs are about.
 claim never uses registry.Registry.start_next except [dispatcher.Dispatcher.next_job]
-claim never uses registry.Registry.decide except [dispatcher.Dispatcher.record]
+claim never uses registry.Registry.start_one except [dispatcher.Dispatcher.start_one]
+claim never uses registry.Registry.decide except [dispatcher.Dispatcher.decide]
 
 // A checker is told nothing but its jobs' questions.
 claim never uses children.Children.send except [checkers.Checkers.send]
@@ -25,6 +26,7 @@ claim never uses children.Children.send except [checkers.Checkers.send]
 data Options {
   university: cli.File,         // the students, classes and rosters, as JSON
   requests: cli.File,           // a JSON request on each line, in arrival order
+  rulings: cli.File?,           // verdicts to use in place of a checker's, one on each line
   checkers: Count = 4,          // how many checkers to run at once
   retries: Retries = 2,         // how many more tries a request gets if its checker fails
   timeout: Timeout?,            // how long a checker may take over one request, as in 30s
@@ -37,6 +39,7 @@ data Options {
 Options is cli.Cli {
   university as "-u --university FILE"
   requests as "-r --requests FILE"
+  rulings as "--rulings FILE"
   checkers as "-j --checkers N"
   retries as "--retries N"
   timeout as "--timeout DURATION"
@@ -71,7 +74,13 @@ fn load(options: Options) -> Dispatcher {
     input.read_requests(source, university.catalog)
   })
 
-  Dispatcher.new(university, requests)
+  rulings = if options.rulings is some(file) {
+    read_file(file.path(), file.text(), source => input.read_rulings(source, requests))
+  } else {
+    Map<Size, registry.Decision>()
+  }
+
+  Dispatcher.new(university, requests, rulings)
 }
 
 fn check_requests(edit run: Dispatcher, options: Options) {

@@ -83,8 +83,12 @@ fn checker(_name: Str) -> u8 {
 const university = `{"students": {"ann": 1, "bo": 2, "cy": 3, "di": 4},`
   + `"classes": {"art": 1, "bio": 2, "chem": 3, "drama": 4}}`
 
+fn request_lines(samples: [Sample]) -> Text {
+  to_requests(samples).map(request => json.encode(request)).join("\n")
+}
+
 fn with_requests(samples: [Sample], scene: fn()) {
-  lines = to_requests(samples).map(request => json.encode(request)).join("\n")
+  lines = request_lines(samples)
   files = [("u", university.bytes), ("r", lines.bytes)]
   scenarios.run(main, autostart: false, files: files, other_programs: checker, scene)
 }
@@ -98,7 +102,7 @@ data Report is Json {
 }
 
 data Bottleneck { class: Text, waiting_ms: Int = 0, requests_held: Int = 0 }
-data Entry { id: Text, outcome: Text, reason: Text = "" }
+data Entry { id: Text, outcome: Text, reason: Text = "", ruled: Bool = false }
 
 fn report_of(result: CommandResult) -> Report {
   json.decode<Report>(result.stdout) catch e { panic("a bad report: {e}") }
@@ -434,5 +438,111 @@ test "whatever fails on the machine, nobody jumps the queue" with scenarios, Lab
     if result.exit_code is not 137 | 143 {
       expect (result.exit_code == 0) == report.decisions.all(entry => entry.outcome != "undecided")
     }
+  })
+}
+
+fn write_rulings(rulings: Map<Text, Bool>) {
+  lines = rulings.map((id, approved) => json.encode(Answer { id, approved, reason: none }))
+  write_file("rulings", lines.join("\n"))
+}
+
+test "a ruling frees those behind a request that crashes every checker"
+    with scenarios, Lab = LabState {} {
+  for _ in 0..3 { Lab.plan("1", :crashes) }
+  with_requests(last_seat, () => {
+    write_file("rulings", `{"id":"1","approved":false,"reason":"too late"}`)
+    result = lanes("--rulings rulings")
+    expect result.exit_code == 0 and not Lab.events().has("ask 1")
+    expect report_of(result).outcomes() == "approved, denied, approved, approved"
+    expect result.stdout.contains(`{"id":"1","outcome":"denied","reason":"too late","ruled":true}`)
+    expect result.stdout.count("ruled") == 1
+  })
+}
+
+test "a ruling waits for its turn, but not for a checker" with scenarios, Lab = LabState {} {
+  Lab.plan("1", :sleeps(1h))
+  samples: List<Sample> = [
+    :add(:ann, :art),
+    :add(:bo, :art),
+    :add(:cy, :art),
+    :add(:ann, :bio),
+    :add(:di, :chem),
+  ]
+  with_requests(samples, () => {
+    write_rulings(Map.of_pairs([("2", true), ("3", true), ("4", false)]))
+    process = start_command("-u u -r r -j 1 --rulings rulings checker")
+    scenarios.wait(1m)
+    process.signal(:term)
+    expect process.wait_for_exit(10s) == 143
+    report = report_of(CommandResult { stdout: process.stdout() })
+    expect report.outcomes() == "approved, the run stopped early, held behind 1, approved, denied"
+    expect report.decisions.map(entry => entry.ruled) == [false, false, false, true, true]
+  })
+}
+
+test "rulings start no checker and cause no waiting, and can't do the impossible"
+    with scenarios, Lab = LabState {} {
+  with_requests([:add(:ann, :art), :add(:ann, :art)], () => {
+    write_rulings(Map.of_pairs([("1", true), ("0", true)]))
+    report = report_of(lanes("--rulings rulings"))
+    expect report.decisions[1] == Entry {
+      id: "1",
+      outcome: "denied",
+      reason: "the student is already in the class to add",
+      ruled: true,
+    }
+
+    expect report.bottlenecks.is_empty() and Exec.calls.is_empty()
+  })
+}
+
+test "bad rulings are refused before any checker starts" with scenarios, Lab = LabState {} {
+  with_requests(last_seat, () => {
+    expect lanes("--rulings rulings")
+      == CommandResult { exit_code: 2, stderr: "lanes: rulings: no such file or folder\n" }
+    write_rulings(Map.of_pairs([("0", true), ("9", true)]))
+    expect lanes("--rulings rulings")
+      == CommandResult { exit_code: 2, stderr: "lanes: rulings:2: unknown request \"9\"\n" }
+    expect Exec.calls.is_empty()
+  })
+}
+
+// Each request has a first try, and may have a ruling.
+type RuledBatch = List<(Sample, Try, Bool?)> where it.size <= 12
+
+fn rulings_in(batch: [(Sample, Try, Bool?)]) -> Map<Text, Bool> {
+  var rulings = Map<Text, Bool>()
+  for index, (_, _, ruling) in batch {
+    if ruling is some(approved) { rulings["{index}"] = approved }
+  }
+
+  rulings
+}
+
+fn expect_one_at_a_time(result: CommandResult, samples: [Sample], rulings: Map<Text, Bool>) {
+  var seats: Seats = []
+  approvals = one_at_a_time(edit seats, to_requests(samples), rulings)
+  expect result.exit_code == 0
+
+  report = report_of(result)
+  expect report.outcomes()
+    == approvals.map(yes => if yes { "approved" } else { "denied" }).join(", ")
+  for entry in report.decisions { expect entry.ruled == rulings.has(entry.id) }
+  for class in Class.all {
+    expect report.rosters[class.name] == roster_in(seats, class.name)
+  }
+
+  for id, _ in rulings { expect not Lab.events().has("ask {id}") }
+}
+
+test "with any rulings, the report matches one at a time" (batch: RuledBatch, size: PoolSize)
+    with scenarios, Lab = LabState {} {
+  for index, (_, attempt, _) in batch { Lab.plan("{index}", attempt.quirk) }
+
+  samples = batch.map(item => item.0)
+  with_requests(samples, () => {
+    write_rulings(rulings_in(batch))
+    result = lanes("-j {size} --timeout 10s --rulings rulings")
+    expect_one_at_a_time(result, samples, rulings_in(batch))
   })
 }

@@ -95,7 +95,7 @@ pub fn Registry.start_one(edit self, index: Size) {
   @schedule.start_one(index)
 }
 
-// Records the checker's verdict on a started request, and lets those behind it go. An approval of
+// Records the verdict on a started request, and lets those behind it go. An approval of
 // something that can't be carried out becomes a denial.
 pub fn Registry.decide(edit self, index: Size, take verdict: Decision) {
   require index < @schedule.stages.size and @schedule.stages[index] == :started

@@ -5,7 +5,7 @@ import ./waiting
 
 type Outcome = approved | denied | undecided
 
-data Entry is Json { id: Text, outcome: Outcome, reason: Text? = none }
+data Entry is Json { id: Text, outcome: Outcome, reason: Text? = none, ruled: Bool? = none }
 data Bottleneck is Json { class: Text, waiting_ms: Int, requests_held: Int }
 
 // `top` is how many of the classes that caused waiting to list.
@@ -45,6 +45,9 @@ fn entry(run: Dispatcher, index: Size) -> Entry {
       and (result.reason else "") == decision.reason
   }
 
+  claim result.ruled
+    == if run.rulings.has(index) and result.outcome != :undecided { some(true) } else { none }
+
   id = run.registry.schedule.requests[index].id
   decision = run.registry.decisions[index]
     else return Entry { id, outcome: :undecided, reason: why_undecided(run, index) }
@@ -53,6 +56,7 @@ fn entry(run: Dispatcher, index: Size) -> Entry {
     id,
     outcome: if decision.is_approved { :approved } else { :denied },
     reason: if decision.reason.is_empty() { none } else { decision.reason },
+    ruled: if run.rulings.has(index) { true } else { none },
   }
 }
 

@@ -54,13 +54,19 @@ pub fn allows(request: Request, roster_size: Int, timetable_size: Int) -> Bool {
   request.add is none or (roster_size < 2 and (request.drop is not none or timetable_size < 2))
 }
 
-// Handles the requests one at a time under that rule, and returns which were approved.
-pub fn one_at_a_time(edit seats: Seats, requests: [Request]) -> List<Bool> {
+// Handles the requests one at a time under that rule, and returns which were approved. `rulings`
+// says, by id, whether the registrar approves, and that takes the rule's place.
+pub fn one_at_a_time(
+  edit seats: Seats,
+  requests: [Request],
+  rulings: Map<Text, Bool> = Map(),
+) -> List<Bool> {
   var approvals = List<Bool>()
   for request in requests {
     roster_size = seats.count(((_, class)) => request.add == class)
     timetable_size = seats.count(((student, _)) => student == request.student)
-    var is_approved = allows(request, roster_size, timetable_size), next = copy seats
+    var is_approved = rulings.get(request.id) else allows(request, roster_size, timetable_size)
+    var next = copy seats
     if request.drop is some(class) {
       if next.find((request.student, class)) is some(at) {
         _ = next.remove(at)
