@@ -1,4 +1,5 @@
 // The event loop, which gives requests to checkers and records what they decide.
+import json
 import system
 import tasks
 import ./checkers { Checkers, Job, Reply, replies_to }
@@ -6,13 +7,14 @@ import ./enrollment { is_possible }
 import ./input { Catalog, University }
 import ./protocol
 import ./registry { Decision, Registry, results_from }
-import ./requests { Request }
+import ./requests { Request, positions_by_id }
+import ./saves { Entry }
 import ./turns { SerialRun, agrees, is_serial, same_rosters }
 
 pub type Dispatcher {
   pub readonly catalog: Catalog,
   pub readonly registry: Registry,
-  // The registrar's verdicts, which take the place of a checker's.
+  // The registrar's verdicts, which take the place of a checker's. They include the saved ones.
   pub readonly rulings: Map<Size, Decision>,
   // The requests with rulings whose turns may have come.
   to_rule: List<Size>,
@@ -54,6 +56,46 @@ pub fn Dispatcher.new(
   University { catalog, enrollment } = take university
   to_rule = rulings.keys()
   Dispatcher { catalog, registry: Registry.new(enrollment, requests), rulings, to_rule }
+}
+
+// A saved decision that the inputs no longer allow.
+pub data Clash { message: Text }
+
+// Makes the decisions of earlier runs again, each in its turn.
+pub fn Dispatcher.restore(edit self, saved: [Entry]) {
+  positions = positions_by_id(@registry.schedule.requests)
+  var by_index = Map<Size, Entry>()
+  for entry in saved {
+    index = positions.get(entry.id) else fail clash(entry, "its request is missing")
+    if by_index.has(index) { fail clash(entry, "it was saved twice") }
+    by_index[index] = entry
+  }
+
+  for index in 0..@registry.schedule.requests.size {
+    if by_index.get(index) is some(entry) { @restore_one(index, entry) }
+  }
+}
+
+fn Dispatcher.restore_one(edit self, index: Size, entry: Entry) {
+  if @registry.held_behind(index) is some(id) {
+    fail clash(entry, "it's now behind {json.quote(id)}, which isn't saved")
+  }
+
+  job = @start_one(index)
+  if saves.fingerprint(job.question) != entry.fingerprint {
+    fail clash(entry, "its question has changed")
+  }
+
+  if @rulings.get(index) is some(ruling) and not (entry.is_ruled and ruling == entry.verdict) {
+    fail clash(entry, "a new ruling would replace it")
+  }
+
+  if entry.is_ruled { @rulings[index] = entry.verdict }
+  @decide(index, entry.verdict)
+}
+
+fn clash(entry: Entry, problem: Str) -> Clash {
+  Clash { message: "the decision on {json.quote(entry.id)} has to stand, but {problem}" }
 }
 
 // Works until nothing more can be decided. If it fails, the decisions so far still stand.

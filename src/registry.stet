@@ -95,6 +95,12 @@ pub fn Registry.start_one(edit self, index: Size) {
   @schedule.start_one(index)
 }
 
+// Returns the id of an undecided request that's just ahead of this one, if there is one.
+pub fn Registry.held_behind(self, index: Size) -> Text? {
+  blocker = try @schedule.blockers[index].first_where(ahead => @decisions[ahead] is none)
+  @schedule.requests[blocker].id
+}
+
 // Records the verdict on a started request, and lets those behind it go. An approval of
 // something that can't be carried out becomes a denial.
 pub fn Registry.decide(edit self, index: Size, take verdict: Decision) {

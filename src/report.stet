@@ -62,11 +62,6 @@ fn entry(run: Dispatcher, index: Size) -> Entry {
 
 fn why_undecided(run: Dispatcher, index: Size) -> Text {
   if run.abandoned.get(index) is some(problem) { return problem }
-  for blocker in run.registry.schedule.blockers[index] {
-    if run.registry.decisions[blocker] is none {
-      return "held behind {run.registry.schedule.requests[blocker].id}"
-    }
-  }
-
+  if run.registry.held_behind(index) is some(id) { return "held behind {id}" }
   "the run stopped early"
 }
