@@ -38,6 +38,7 @@
 - Damage to a journal is taken for its last save's unless some trace of another save follows it. So
   a journal that has lost its end looks like an older one.
 - A journal that's moved, replaced or added to during a run makes the next save fail.
+- A new journal's name is synced too, unless it's made through a link or in an unreadable folder.
 - Blank lines among the requests are skipped, and a null `add` or `drop` counts as left out.
 - Names are compared exactly. Rosters and a student's classes are sorted by name, byte by byte.
 - A question has no rosters for the student's other classes, since those depend on timing.
@@ -57,4 +58,4 @@
   ends by that signal. There's no report after SIGKILL, SIGQUIT or a second Ctrl-C, or after a signal
   that comes while the input or the journal is being read. Then only a journal keeps the decisions.
 - A class that held up no request isn't listed as a bottleneck. A check causes waiting through all
-  its tries, until its request is decided or given up on, or the run stops.
+  its tries and its save, until its request is decided or given up on, or the run stops.

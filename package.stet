@@ -3,6 +3,7 @@ stet 55 sha384:26ddffcae810c9e652173bd82c143449b901fbec22662ef3d37be99e9c436ea6b
 // All that this program may access.
 limits src/main.stet
   may read $--university, $--requests, $--rulings
+  may edit $--journal
   may run $1 *
   // The operator chooses the checker and its arguments. Requests only reach it through its input.
   only src/main may use exec.any_program

@@ -5,6 +5,7 @@ import tasks
 import ./checkers { Checkers, Job, Reply, replies_to }
 import ./enrollment { is_possible }
 import ./input { Catalog, University }
+import ./journal { Journal }
 import ./protocol
 import ./registry { Decision, Registry, results_from }
 import ./requests { Request, positions_by_id }
@@ -99,7 +100,7 @@ fn clash(entry: Entry, problem: Str) -> Clash {
 }
 
 // Works until nothing more can be decided. If it fails, the decisions so far still stand.
-pub fn Dispatcher.run(edit self, options: checkers.Options, retries: Int) {
+pub fn Dispatcher.run(edit self, edit journal: Journal, options: checkers.Options, retries: Int) {
   proved require not @registry.schedule.stages.has(:started)
   claim @continues(old self)
 
@@ -115,8 +116,9 @@ pub fn Dispatcher.run(edit self, options: checkers.Options, retries: Int) {
     }
   }
 
+  journal.prepare()
   var pool = Checkers.new(options)
-  @dispatch(edit pool, retries) catch e {
+  @dispatch(edit pool, edit journal, retries) catch e {
     @wind_up(edit pool)
     fail e
   }
@@ -135,7 +137,7 @@ fn Dispatcher.stop_timing(edit self, index: Size) {
   @check_times[index] = Clock.monotonic() - start
 }
 
-fn Dispatcher.dispatch(edit self, edit pool: Checkers, retries: Int) {
+fn Dispatcher.dispatch(edit self, edit pool: Checkers, edit journal: Journal, retries: Int) {
   proved require @is_in_step(pool)
   claim @continues(old self)
 
@@ -151,7 +153,7 @@ fn Dispatcher.dispatch(edit self, edit pool: Checkers, retries: Int) {
 
     // The rulings go first, so that `next_job` can't hand one of their requests to a checker.
     if not @to_rule.is_empty() {
-      @apply_rulings()
+      @apply_rulings(edit journal)
       continue
     }
 
@@ -173,7 +175,7 @@ fn Dispatcher.dispatch(edit self, edit pool: Checkers, retries: Int) {
       return
     }
 
-    @await_replies(edit pool, retries)
+    @await_replies(edit pool, edit journal, retries)
   }
 }
 
@@ -181,25 +183,31 @@ fn Dispatcher.dispatch(edit self, edit pool: Checkers, retries: Int) {
 fn is_interrupted() -> Bool { tasks.is_canceled() }
 
 // Decides the requests with rulings that are free to go.
-fn Dispatcher.apply_rulings(edit self) {
+fn Dispatcher.apply_rulings(edit self, edit journal: Journal) {
+  var replies = List<Reply>()
   while @to_rule.pop() is some(index) {
     if @registry.schedule.stages[index] == :ready {
-      _ = @start_one(index)
-      @decide(index, @rulings[index])
+      replies.push(Reply { job: @start_one(index), outcome: :answered(@rulings[index]) })
     }
   }
+
+  journal.save(replies, is_ruled: true)
+  for reply in replies { @decide(reply.job.index, @rulings[reply.job.index]) }
 }
 
-fn Dispatcher.await_replies(edit self, edit pool: Checkers, retries: Int) {
+fn Dispatcher.await_replies(edit self, edit pool: Checkers, edit journal: Journal, retries: Int) {
   // Nothing that's free to go is left waiting while there's room for it.
   proved require not (pool.has_room() and @registry.schedule.stages.has(:ready))
   proved require @is_in_step(pool)
   claim if succeeds { @is_in_step(pool) }
   claim @continues(old self)
 
+  // A verdict is saved before it decides anything, so a save that fails leaves nothing to undo.
+  replies = pool.wait()
+  journal.save(replies, is_ruled: false)
+
   // Every reply is recorded before any checker is started, since a start can fail.
   var to_retry = List<Job>()
-  replies = pool.wait()
   for at, reply in replies {
     invariant every job: Job {
       pool.owes(job) + replies_to(job, replies[at..]) + to_retry.count_of(job) == Int(@awaits(job))

@@ -11,8 +11,10 @@ import tasks
 import ./checkers
 import ./dispatcher { Dispatcher }
 import ./input
+import ./journal { Journal }
 import ./registry
 import ./report
+import ./saves
 
 // Requests are only started and decided by the dispatcher's loop, which the proofs are about.
 claim never uses registry.Registry.start_next except [dispatcher.Dispatcher.next_job]
@@ -26,6 +28,7 @@ claim never uses children.Children.send except [checkers.Checkers.send]
 data Options {
   university: cli.File,         // the students, classes and rosters, as JSON
   requests: cli.File,           // a JSON request on each line, in arrival order
+  journal: cli.File?,           // where to save decisions, and to resume from
   rulings: cli.File?,           // verdicts to use in place of a checker's, one on each line
   checkers: Count = 4,          // how many checkers to run at once
   retries: Retries = 2,         // how many more tries a request gets if its checker fails
@@ -39,6 +42,7 @@ data Options {
 Options is cli.Cli {
   university as "-u --university FILE"
   requests as "-r --requests FILE"
+  journal as "--journal FILE"
   rulings as "--rulings FILE"
   checkers as "-j --checkers N"
   retries as "--retries N"
@@ -83,7 +87,26 @@ fn load(options: Options) -> Dispatcher {
   Dispatcher.new(university, requests, rulings)
 }
 
-fn check_requests(edit run: Dispatcher, options: Options) {
+// Opens any journal, and restores its decisions.
+fn resume(edit run: Dispatcher, options: Options) -> Journal {
+  file = options.journal else return Journal.absent()
+  (opened, saved) = journal.open(file.path()) catch e {
+    problem: Text = match e {
+      io.Error { reason: :busy, .. } => "another run is using it"
+      io.Error(cause) => fail BadInput { message: cause.unquoted() }
+      saves.Unreadable(:not_a_journal) => "it isn't a journal"
+      saves.Unreadable(:damaged(number)) => "save {number} is damaged, and not by a crash"
+    }
+
+    fail BadInput { message: "{file.text()}: {problem}" }
+  }
+
+  run.restore(saved) catch e { fail BadInput { message: "{file.text()}: {e.message}" } }
+  opened
+}
+
+// Returns false if a save failed.
+fn check_requests(edit run: Dispatcher, edit opened: Journal, options: Options) -> Bool {
   proved require not run.registry.schedule.stages.has(:started)
 
   command = exec.any_program(options.checker.setting(), options.arguments.texts())
@@ -94,10 +117,20 @@ fn check_requests(edit run: Dispatcher, options: Options) {
     max_answer_bytes: options.max_answer,
   }
 
-  run.run(pool, options.retries) catch e {
-    if tasks.is_canceled() { return }  // A signal interrupted the start.
-    Log.line("lanes: can't start {options.checker.text()}: {system.unquoted_line(e.reason)}")
+  run.run(edit opened, pool, options.retries) catch e {
+    match e {
+      checkers.CannotStart(_) if tasks.is_canceled() => {}  // A signal interrupted the start.
+      checkers.CannotStart { reason } => {
+        Log.line("lanes: can't start {options.checker.text()}: {system.unquoted_line(reason)}")
+      }
+      io.Error(cause) => {
+        Log.line("lanes: can't save to {system.unquoted_line(cause.unquoted())}")
+        return false
+      }
+    }
   }
+
+  true
 }
 
 // Prints the report, and returns the exit code.
@@ -114,17 +147,21 @@ fn finish(run: Dispatcher, top: Int) -> u8 {
   io.report(1, "lanes: undecided requests: {undecided} of {run.registry.decisions.size}")
 }
 
+fn refuse(problem: BadInput) -> u8 {
+  io.report(2, "lanes: {system.unquoted_line(problem.message)}")
+}
+
 fn main() -> u8 {
   options = cli.read<Options>("lanes") catch e { return cli.report(e) }
-  var run = load(options) catch e {
-    return io.report(2, "lanes: {system.unquoted_line(e.message)}")
-  }
+  var run = load(options) catch e { return refuse(e) }
+  var opened = resume(edit run, options) catch e { return refuse(e) }
 
-  // A signal cancels the checking, but not the report, however slowly that's read. It's the only
-  // record of what was decided.
+  // A signal cancels the checking, but not the report, however slowly that's read. It may be the
+  // only record of what was decided.
   (exit_code, received) = sockets.until_signal([:int, :term, :hup], forever, () => {
-    check_requests(edit run, options)
-    tasks.uncanceled(forever, () => finish(run, options.top))
+    is_saved = check_requests(edit run, edit opened, options)
+    code = tasks.uncanceled(forever, () => finish(run, options.top))
+    if is_saved { code } else { 3 }
   })
 
   if received is some(signal) { Signals.exit_with_signal(signal) }

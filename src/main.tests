@@ -4,7 +4,7 @@ import io
 import json { Json }
 import sim
 import tasks
-import server/scenarios { CommandResult, run_command, start_command, write_file }
+import server/scenarios { CommandResult, read_file_bytes, run_command, start_command, write_file }
 import ./protocol { Answer, Question }
 import ./requests { Request }
 import ./samples {
@@ -544,5 +544,129 @@ test "with any rulings, the report matches one at a time" (batch: RuledBatch, si
     write_rulings(rulings_in(batch))
     result = lanes("-j {size} --timeout 10s --rulings rulings")
     expect_one_at_a_time(result, samples, rulings_in(batch))
+  })
+}
+
+fn journaled(options: Str = "") -> CommandResult { lanes("--journal j --top 0 {options}") }
+
+fn journal_bytes() -> List<u8> { read_file_bytes("j") else panic("there's no journal") }
+
+fn asked_since(event_count: Size) -> List<Text> {
+  Lab.events()[event_count..].filter_map(event => event.strip_prefix("ask ").map(id => "{id}"))
+}
+
+test "a later run asks about just the unsaved requests, with fresh tries"
+    with scenarios, Lab = LabState {} {
+  sim.set_max_delay(0ms)
+  for _ in 0..5 { Lab.plan("1", :crashes) }
+  with_requests(last_seat, () => {
+    if each(false, true) { write_file("j", "") }
+    expect journaled().exit_code == 1
+    seen = Lab.events().size
+    second = lanes("--journal j")
+    expect_one_at_a_time(second, last_seat, Map())
+    expect asked_since(seen) == ["1", "1", "1", "2"]
+
+    // That's this run's check of request 1, and the 2 ms that the simulated disk takes to save it.
+    expect report_of(second).bottlenecks
+      == [Bottleneck { class: "art", waiting_ms: 1002, requests_held: 1 }]
+
+    // Now nothing needs a checker.
+    (started, saved) = (Exec.calls.size, journal_bytes())
+    third = report_of(lanes("--journal j"))
+    expect third.decisions == report_of(second).decisions and third.bottlenecks.is_empty()
+    expect Exec.calls.size == started and journal_bytes() == saved
+  })
+}
+
+test "a damaged last save is discarded with a warning" with scenarios, Lab = LabState {} {
+  with_requests(last_seat[..3], () => {
+    first = journaled()
+    (whole, seen) = (journal_bytes(), Lab.events().size)
+    write_file("j", whole[..whole.size - 40])
+    expect journaled() == CommandResult {
+      stdout: first.stdout,
+      stderr: "lanes: j: discarding a damaged last save; its requests will be handled again\n",
+    }
+
+    expect asked_since(seen) == ["2"] and journal_bytes() == whole
+  })
+}
+
+fn expect_refusal(message: Str, options: Str = "") {
+  (before, seen) = (journal_bytes(), Lab.events())
+  expect journaled(options) == CommandResult { exit_code: 2, stderr: "lanes: {message}\n" }
+  expect journal_bytes() == before and Lab.events() == seen
+}
+
+test "a refusal leaves the journal as it was, torn end and all" with scenarios, Lab = LabState {} {
+  with_requests(last_seat[..3], () => {
+    expect journaled().exit_code == 0
+    started = Exec.calls.size
+    torn = copy journal_bytes()[..journal_bytes().size - 40]
+    write_file("j", torn)
+    write_rulings(Map.of_pairs([("1", true)]))
+    expect_refusal(
+      `j: the decision on "1" has to stand, but a new ruling would replace it`,
+      "--rulings rulings",
+    )
+
+    write_file("r", request_lines(last_seat[..1]))
+    expect_refusal(`j: the decision on "1" has to stand, but its request is missing`)
+    write_file("j", concat([torn[..60], "?", torn[61..]]))
+    expect_refusal("j: save 1 is damaged, and not by a crash")
+    write_file("j", university)
+    expect_refusal("j: it isn't a journal")
+    expect lanes("--journal missing/j")
+      == CommandResult { exit_code: 2, stderr: "lanes: missing/j: no such file or folder\n" }
+    expect Exec.calls.size == started
+  })
+}
+
+test "a journal is refused while another run has it, and not once that's killed"
+    with scenarios, Lab = LabState {} {
+  Lab.plan("1", :sleeps(1h))
+  with_requests(last_seat, () => {
+    first = start_command("-u u -r r --journal j checker")
+    scenarios.wait(1m)
+    expect_refusal("j: another run is using it")
+    first.signal(:kill)
+    expect first.wait_for_exit(1s) == 137
+
+    seen = Lab.events().size
+    expect_one_at_a_time(journaled(), last_seat, Map())
+    expect asked_since(seen) == ["1", "2"]
+  })
+}
+
+test "a save that fails stops the run, and only what was saved is reported"
+    with scenarios, Lab = LabState {} {
+  Lab.plan("1", :sleeps(2m))
+  Lab.plan("3", :sleeps(1h))
+  with_requests(last_seat, () => {
+    process = start_command("-u u -r r --journal j checker")
+    scenarios.wait(1m)
+    scenarios.set_disk_fault(each(:full, :error))
+    expect process.wait_for_exit(2m) == 3 and not Lab.events().has("ask 2")
+    expect process.stderr().starts_with("lanes: can't save to j: ")
+    report = report_of(CommandResult { stdout: process.stdout() })
+    expect report.outcomes()
+      == "approved, the run stopped early, held behind 1, the run stopped early"
+    expect report.rosters["art"] == ["ann"]
+
+    scenarios.set_disk_fault(:ok)
+    expect_one_at_a_time(journaled(), last_seat, Map())
+  })
+}
+
+test "a ruling that can't be saved decides nothing" with scenarios, Lab = LabState {} {
+  with_requests(last_seat[..1], () => {
+    expect journaled().exit_code == 0
+    write_file("r", request_lines(last_seat[..2]))
+    write_rulings(Map.of_pairs([("1", true)]))
+    scenarios.set_disk_fault(:full)
+    result = journaled("--rulings rulings")
+    expect result.exit_code == 3 and not result.stdout.contains("ruled")
+    expect report_of(result).outcomes() == "approved, the run stopped early"
   })
 }

@@ -1,0 +1,57 @@
+// The journal's file, which a run holds locked from start to end.
+import io
+import system
+import tasks
+import ./checkers { Reply }
+import ./saves { Entry }
+
+pub type Journal {
+  log: io.Appender?,  // This is none in a run that keeps no journal.
+  save_count: Int = 0,
+  intact_size: Size = 0,  // when it was opened
+}
+
+pub fn Journal.absent() -> Journal { Journal { log: none } }
+
+// Returns the journal and what it has saved. It writes nothing, since the run may yet be refused.
+pub fn open(path: Path) -> (Journal, List<Entry>) {
+  log = io.open_appender(path, wait: 0s)
+  saves.Contents { entries, save_count, intact_size } = saves.read(log.file.read_all())
+  (Journal { log, save_count, intact_size }, entries)
+}
+
+// Gets ready for the first save. It always syncs, since a run that was killed may not have synced
+// its last save, and this one builds on that.
+pub fn Journal.prepare(edit self) {
+  edit log = @log else return
+  tasks.uncanceled(forever, () => {
+    if log.size > @intact_size {
+      name = system.unquoted_line(log.file.name)
+      Log.line("lanes: {name}: discarding a damaged last save; its requests will be handled again")
+      log.cut_to(@intact_size)
+    }
+
+    if log.size == 0 { log.add(saves.header) }
+    log.sync()
+  })
+}
+
+// Makes the verdicts among these replies safe from a power cut. A signal doesn't interrupt it.
+pub fn Journal.save(edit self, replies: [Reply], is_ruled: Bool) {
+  edit log = @log else return
+  entries = replies.filter_map(reply => entry_for(reply, is_ruled))
+  if entries.is_empty() { return }
+
+  bytes = saves.encode(@save_count + 1, entries)
+  tasks.uncanceled(forever, () => {
+    log.add(bytes)
+    log.sync()
+  })
+
+  @save_count += 1
+}
+
+fn entry_for(reply: Reply, is_ruled: Bool) -> Entry? {
+  :answered(verdict) = reply.outcome else return none
+  Entry { id: reply.job.id, fingerprint: saves.fingerprint(reply.job.question), verdict, is_ruled }
+}
