@@ -670,3 +670,119 @@ test "a ruling that can't be saved decides nothing" with scenarios, Lab = LabSta
     expect report_of(result).outcomes() == "approved, the run stopped early"
   })
 }
+
+// The requests that must be safe once a run has ended: those that it reported as decided, and those
+// ahead of any that a checker has seen.
+fn promised(output: Str, samples: [Sample]) -> List<Text> {
+  var ids = List<Text>()
+  if json.try_decode<Report>(output) is some(report) {
+    for entry in report.decisions {
+      if entry.outcome != "undecided" { ids.push(entry.id) }
+    }
+  }
+
+  requests = to_requests(samples)
+  for index, request in requests {
+    if not Lab.events().has("ask {request.id}") { continue }
+    for earlier in requests[..index] {
+      if share_something(earlier, request) { ids.push(earlier.id) }
+    }
+  }
+
+  ids
+}
+
+test "whatever fails on the machine, what was reported or built on survives a power cut"
+    with scenarios, Lab = LabState {} {
+  set_time_limit(120s)
+  samples = last_seat + [:add(:di, :art)]
+  rulings = Map<Text, Bool>.of_pairs([("1", false)])
+  with_requests(samples, () => {
+    // The run under test starts a journal, or else takes over one with a torn end.
+    if each(false, true) {
+      write_file("r", request_lines(samples[..1]))
+      expect journaled().exit_code == 0
+      write_file("j", concat([journal_bytes(), "#2\t"]))
+      write_file("r", request_lines(samples))
+    }
+
+    write_rulings(rulings)
+    first = simulate(() => journaled("--timeout 1m --rulings rulings"))
+    (safe, seen) = (promised(first.stdout, samples), Lab.events().size)
+    scenarios.power_loss()
+
+    // A ruling that's safe no longer needs its file.
+    second = journaled(if safe.has("1") { "" } else { "--rulings rulings" })
+    expect_one_at_a_time(second, samples, rulings)
+    expect not asked_since(seen).any(id => safe.has(id))
+  })
+}
+
+test "a save that a killed run didn't sync is synced before the next reports it"
+    with scenarios, Lab = LabState {} {
+  with_requests(last_seat[..1], () => {
+    _ = simulate(only: [:process_crash, :crash], () => journaled())
+    Exec.only_scripts = true  // From here on no checker starts, so there's no save to sync it.
+    reported = journaled().stdout
+    scenarios.power_loss()
+    expect journaled().stdout == reported
+  })
+}
+
+type Stop = sigterm | sigkill | power_cut | full_disk
+
+// Each day some more requests arrive, and a run is stopped after some time.
+type Days = List<(PoolSize, Stop, Seconds)> where it.size <= 4
+
+test "any series of stopped and resumed runs ends as one at a time does" (
+  batch: RuledBatch,
+  days: Days,
+  size: PoolSize,
+) with scenarios, Lab = LabState {} {
+  for index, (_, attempt, _) in batch { Lab.plan("{index}", attempt.quirk) }
+
+  samples = batch.map(item => item.0)
+  options = "-j {size} --timeout 10s --rulings rulings"
+  with_requests([], () => {
+    var count = 0, safe = List<Text>()
+    for (arrivals, stop, seconds) in days {
+      count += arrivals
+      write_file("r", request_lines(samples.first_items(count)))
+      write_rulings(rulings_in(batch.first_items(count)))
+      seen = Lab.events().size
+      process = start_command("-u u -r r --journal j --retries 0 {options} checker")
+      scenarios.wait(1ms * seconds * seconds * seconds)
+      if process.exit_code() is none {
+        match stop {
+          :sigterm => process.signal(:term)
+          :sigkill => process.signal(:kill)
+          :power_cut => scenarios.power_loss()
+          :full_disk => scenarios.set_disk_fault(:full, optional: true)
+        }
+      }
+
+      expect process.wait_for_exit(10m) is some(code) and code != 2
+      scenarios.set_disk_fault(:ok)
+      expect not asked_since(seen).any(id => safe.has(id))
+      safe.append(promised(process.stdout(), samples))
+    }
+
+    write_file("r", request_lines(samples))
+    write_rulings(rulings_in(batch))
+    seen = Lab.events().size
+    last = journaled(options)
+    expect_one_at_a_time(last, samples, rulings_in(batch))
+    expect journaled() == CommandResult { stdout: last.stdout }
+    expect not asked_since(seen).any(id => safe.has(id))
+  })
+}
+
+test "of two runs that start together, only one gets the journal"
+    with scenarios, Lab = LabState {} {
+  Lab.plan("0", :sleeps(1m))  // The runs overlap, however late the simulation starts one.
+  with_requests(last_seat, () => {
+    codes = simulate(only: [], () => tasks.map_index(2, _ => journaled().exit_code))
+    expect codes.sorted() == [0, 2] and asked_since(0).sorted() == ["0", "1", "2", "3"]
+    expect_one_at_a_time(journaled(), last_seat, Map())
+  })
+}
