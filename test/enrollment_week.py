@@ -1,14 +1,17 @@
 #!/usr/bin/env python3
 """Runs a large batch through real checkers that crash now and then, and compares the report with
-handling the requests one at a time. With the argument `checker`, this file is the checker."""
+handling the requests one at a time. Then it does so with a journal, and kills the run on the way.
+With the argument `checker`, this file is the checker."""
 import hashlib
 import json
 import os
 import random
 import subprocess
 import sys
+import time
 
 STUDENTS, CLASSES, REQUESTS = 10_000, 800, 50_000
+CHECKERS = 8
 
 
 def judge(question):
@@ -18,8 +21,11 @@ def judge(question):
 
 
 def be_checker():
+    log = os.open("asked", os.O_WRONLY | os.O_APPEND) if os.path.exists("asked") else None
     for line in sys.stdin:
         question = json.loads(line)
+        if log is not None:
+            os.write(log, f"{question['id']}\n".encode())
         approved, reason = judge(question)
         answer = json.dumps({"id": question["id"], "approved": approved, "reason": reason})
         marker = "crashed-" + question["id"]
@@ -88,6 +94,33 @@ def in_order(rosters):
     return {name: sorted(roster) for name, roster in rosters.items()}
 
 
+def check_resuming(options, checker, decisions, rosters):
+    command = [os.environ["PROGRAM"], *options, "--journal", "j"]
+    saved = set()
+    for asked_bytes in [1, 1_000, 100_000, None]:
+        with open("asked", "w+") as log:
+            run = subprocess.Popen(command + checker, stdout=subprocess.PIPE)
+            if asked_bytes:
+                while os.path.getsize("asked") < asked_bytes:
+                    assert run.poll() is None, run.returncode
+                    time.sleep(0.01)
+                run.kill()
+            run.communicate()
+            asked = set(log.read().split())
+        os.remove("asked")
+        assert run.returncode == (-9 if asked_bytes else 0) and not asked & saved
+
+        # With no checker, a run reports just what's saved.
+        report = json.loads(subprocess.run(command + ["./missing"], capture_output=True).stdout)
+        decided = [entry for entry in report["decisions"] if entry["outcome"] != "undecided"]
+        assert all(entry == decisions[int(entry["id"][1:])] for entry in decided)
+        assert saved <= {entry["id"] for entry in decided}
+        saved = {entry["id"] for entry in decided}
+        assert len(asked - saved) <= CHECKERS  # Only the checks in progress are lost.
+
+    assert report["decisions"] == decisions and report["rosters"] == rosters
+
+
 def main():
     university, requests, decisions, rosters = make_week()
     with open("u", "w") as file:
@@ -96,7 +129,8 @@ def main():
         file.writelines(json.dumps(request) + "\n" for request in requests)
 
     checker = [sys.executable, os.path.abspath(__file__), "checker"]
-    command = [os.environ["PROGRAM"], "-u", "u", "-r", "r", "-j", "8", *checker]
+    options = ["-u", "u", "-r", "r", "-j", str(CHECKERS)]
+    command = [os.environ["PROGRAM"], *options, *checker]
     run = subprocess.run(command, capture_output=True, text=True)
     assert run.returncode == 0, run.stderr
     assert run.stderr.count("killed by signal 9; trying again") == REQUESTS // 1000, run.stderr
@@ -107,6 +141,8 @@ def main():
     assert report["rosters"] == rosters
     assert len(report["bottlenecks"]) == 10
     assert report["bottlenecks"][0]["class"] == "c0", report["bottlenecks"]
+
+    check_resuming(options, checker, decisions, rosters)
 
 
 if sys.argv[1:] == ["checker"]:

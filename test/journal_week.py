@@ -1,0 +1,221 @@
+#!/usr/bin/env python3
+"""Takes one journal through a week of edits and rulings, with real files, locks and checkers."""
+import contextlib
+import json
+import os
+import resource
+import signal
+import subprocess
+import sys
+import time
+from pathlib import Path
+
+# This denies an add to a full class. It crashes on bad facts, and on the ids in its arguments.
+CHECKER = """
+import json, sys
+for line in sys.stdin:
+    q = json.loads(line)
+    if q["student"]["facts"].get("bad") or q["id"] in sys.argv[1:]:
+        sys.exit(1)
+    add = q.get("add")
+    full = bool(add) and len(add["roster"]) >= add["facts"]["seats"]
+    print(json.dumps({"id": q["id"], "approved": not full, "reason": "full" if full else None}), flush=True)
+"""
+
+MONDAY = [
+    {"id": "r1", "student": "ann", "drop": "art", "add": "bio"},
+    {"id": "r2", "student": "bo", "add": "art"},
+    {"id": "r3", "student": "cy", "add": "art"},
+    {"id": "r4", "student": "di", "add": "law"},
+    {"id": "r5", "student": "bo", "add": "law"},
+    {"id": "r6", "student": "cy", "add": "bio"},
+]
+TUESDAY = MONDAY + [
+    {"id": "r7", "student": "cy", "drop": "bio"},
+    {"id": "r8", "student": "ann", "add": "law"},
+]
+CONSENT = {"id": "r5", "approved": True, "reason": "dean's consent"}
+
+MONDAY_REPORT = """\
+{
+  "decisions": [
+    {"id":"r1","outcome":"approved"},
+    {"id":"r2","outcome":"approved"},
+    {"id":"r3","outcome":"denied","reason":"full"},
+    {"id":"r4","outcome":"undecided","reason":"the checker exited with code 1"},
+    {"id":"r5","outcome":"undecided","reason":"held behind r4"},
+    {"id":"r6","outcome":"approved"}
+  ],
+  "rosters": {
+    "art":["bo"],
+    "bio":["ann","cy"],
+    "law":[]
+  },
+  "bottlenecks": []
+}
+"""
+
+TUESDAY_REPORT = """\
+{
+  "decisions": [
+    {"id":"r1","outcome":"approved"},
+    {"id":"r2","outcome":"approved"},
+    {"id":"r3","outcome":"denied","reason":"full"},
+    {"id":"r4","outcome":"undecided","reason":"the checker exited with code 1"},
+    {"id":"r5","outcome":"undecided","reason":"held behind r4"},
+    {"id":"r6","outcome":"approved"},
+    {"id":"r7","outcome":"approved"},
+    {"id":"r8","outcome":"undecided","reason":"held behind r5"}
+  ],
+  "rosters": {
+    "art":["bo"],
+    "bio":["ann"],
+    "law":[]
+  },
+  "bottlenecks": []
+}
+"""
+
+FINAL_REPORT = """\
+{
+  "decisions": [
+    {"id":"r1","outcome":"approved"},
+    {"id":"r2","outcome":"approved"},
+    {"id":"r3","outcome":"denied","reason":"full"},
+    {"id":"r4","outcome":"approved"},
+    {"id":"r5","outcome":"approved","reason":"dean's consent","ruled":true},
+    {"id":"r6","outcome":"approved"},
+    {"id":"r7","outcome":"approved"},
+    {"id":"r8","outcome":"denied","reason":"full"}
+  ],
+  "rosters": {
+    "art":["bo"],
+    "bio":["ann"],
+    "law":["bo","di"]
+  },
+  "bottlenecks": []
+}
+"""
+
+RULED_REPORT = """\
+{
+  "decisions": [
+    {"id":"r1","outcome":"approved"},
+    {"id":"r2","outcome":"denied","ruled":true},
+    {"id":"r3","outcome":"approved"},
+    {"id":"r4","outcome":"undecided","reason":"the checker exited with code 1"},
+    {"id":"r5","outcome":"undecided","reason":"held behind r4"},
+    {"id":"r6","outcome":"approved"},
+    {"id":"r9","outcome":"denied","reason":"the student isn't in the class to drop","ruled":true}
+  ],
+  "rosters": {
+    "art":["cy"],
+    "bio":["ann","cy"],
+    "law":[]
+  },
+  "bottlenecks": []
+}
+"""
+
+
+def university(bio_seats=2, **students):
+    return {
+        "students": {"ann": {}, "bo": {}, "cy": {}, "di": {"bad": True}, **students},
+        "classes": {"art": {"seats": 1}, "bio": {"seats": bio_seats}, "law": {"seats": 1}},
+        "rosters": {"art": ["ann"]},
+    }
+
+
+def checker(*crashing_ids):
+    return [sys.executable, "-c", CHECKER, *crashing_ids]
+
+
+def command(facts, requests, rest, journal="j", rulings=None):
+    words = [os.environ["PROGRAM"], "--top", "0"] + (["--journal", journal] if journal else [])
+    for name, values in {"university": [facts], "requests": requests, "rulings": rulings}.items():
+        if values is not None:
+            Path(name).write_text("".join(json.dumps(value) + "\n" for value in values))
+            words += [f"--{name}", name]
+    return words + rest
+
+
+def run(words, **options):
+    return subprocess.run(words, capture_output=True, text=True, timeout=60, **options)
+
+
+def expect(code, report, words):
+    result = run(words)
+    assert (result.returncode, result.stdout) == (code, report), result
+
+
+def expect_refusal(text, facts, requests, journal="j", rulings=None):
+    before = Path(journal).read_bytes()
+    result = run(command(facts, requests, ["touch", "started"], journal, rulings))
+    assert (result.returncode, result.stdout) == (2, "") and text in result.stderr, result
+    assert Path(journal).read_bytes() == before and not os.path.exists("started")
+
+
+def check_week():
+    expect(1, MONDAY_REPORT, command(university(), MONDAY, checker()))
+    expect(1, TUESDAY_REPORT, command(university(), TUESDAY, checker("r1", "r2", "r3", "r6")))
+
+    slipped = TUESDAY[:5] + [{"id": "x1", "student": "di", "add": "bio"}] + TUESDAY[5:]
+    expect_refusal('"r1"', university(bio_seats=3), TUESDAY)
+    expect_refusal('"r6"', university(), slipped)
+    expect_refusal('"r3"', university(), TUESDAY, rulings=[{"id": "r3", "approved": True}])
+
+    mended = university(di={}, ed={})
+    picky = checker("r1", "r2", "r3", "r5", "r6", "r7")
+    expect(0, FINAL_REPORT, command(mended, TUESDAY, picky, rulings=[CONSENT]))
+    expect(0, FINAL_REPORT, command(mended, TUESDAY, ["./no-such-checker"]))
+    expect(0, FINAL_REPORT, command(mended, TUESDAY, ["./no-such-checker"], rulings=[CONSENT]))
+
+
+def check_rulings_alone():
+    requests = MONDAY + [{"id": "r9", "student": "ann", "drop": "art"}]
+    rulings = [
+        {"id": "r9", "approved": True, "reason": "by phone"},
+        {"id": "r5", "approved": True},
+        {"id": "r2", "approved": False},
+    ]
+    expect(1, RULED_REPORT, command(university(), requests, checker("r2", "r9"), None, rulings))
+
+
+def check_lock():
+    """The checker, and what cleans up after it, are frozen so that they outlive the killed run."""
+    hanging = ["sh", "-c", "echo $$ $PPID > pids.new; mv pids.new pids; exec sleep 60"]
+    first = subprocess.Popen(command(university(), MONDAY, ["-j", "1", *hanging], "locked"))
+    while not os.path.exists("pids"):
+        assert first.poll() is None
+        time.sleep(0.02)
+
+    survivors = {int(pid) for pid in Path("pids").read_text().split()} - {first.pid}
+    try:
+        expect_refusal("another run", university(), MONDAY, "locked")
+        for pid in survivors:
+            os.kill(pid, signal.SIGSTOP)
+        first.kill()
+        first.wait()
+        expect(1, MONDAY_REPORT, command(university(), MONDAY, checker(), "locked"))
+    finally:
+        first.kill()
+        for pid in survivors:
+            with contextlib.suppress(ProcessLookupError):
+                os.kill(pid, signal.SIGKILL)
+
+
+def check_failed_save(room):
+    """What's reported after a failed save is just what the journal has."""
+    journal, mended = f"small-{room}", university(di={})
+    words = command(mended, MONDAY, checker(), journal)
+    failed = run(words, preexec_fn=lambda: resource.setrlimit(resource.RLIMIT_FSIZE, (room, room)))
+    assert failed.returncode == 3 and f"can't save to {journal}" in failed.stderr, failed
+    expect(1, failed.stdout, command(mended, MONDAY, ["./no-such-checker"], journal))
+    expect(0, run(command(mended, MONDAY, checker(), None)).stdout, words)
+
+
+check_week()
+check_rulings_alone()
+check_lock()
+for size in [0, 5, 100, 300, 500]:
+    check_failed_save(size)
