@@ -37,7 +37,15 @@ pub type Dispatcher {
       and @verdicts.has(index) == (stage is :finished)
   }
 
-  claim every index, _ in @abandoned { @registry.schedule.stages.get(index) == :started }
+  claim every index, _ in @abandoned {
+    @registry.schedule.stages.get(index) == :started and not @rulings.has(index)
+  }
+
+  // A ruling isn't overlooked when its turn comes, and no other verdict decides its request.
+  claim every index, ruling in @rulings {
+    (if @registry.schedule.stages.get(index) == :ready { @to_rule.has(index) })
+      and (if @verdicts.has(index) { @verdicts.get(index) == ruling })
+  }
 
   // Given a repeatable checker, the questions and decisions so far are those of one at a time.
   claim every run: SerialRun {
@@ -52,6 +60,7 @@ pub fn Dispatcher.new(
   claim result.registry.schedule.requests == old requests
     and identical(result.registry.start, old university.enrollment)
     and identical(result.catalog, old university.catalog)
+    and identical(result.rulings, old rulings)
   claim every stage in result.registry.schedule.stages { stage is :held | :ready }
 
   University { catalog, enrollment } = take university
@@ -64,6 +73,9 @@ pub data Clash { message: Text }
 
 // Makes the decisions of earlier runs again, each in its turn.
 pub fn Dispatcher.restore(edit self, saved: [Entry]) {
+  proved require not @registry.schedule.stages.has(:started)
+  claim if succeeds { not @registry.schedule.stages.has(:started) }
+
   positions = positions_by_id(@registry.schedule.requests)
   var by_index = Map<Size, Entry>()
   for entry in saved {
@@ -78,6 +90,9 @@ pub fn Dispatcher.restore(edit self, saved: [Entry]) {
 }
 
 fn Dispatcher.restore_one(edit self, index: Size, entry: Entry) {
+  proved require not @registry.schedule.stages.has(:started)
+  claim if succeeds { not @registry.schedule.stages.has(:started) }
+
   if @registry.held_behind(index) is some(id) {
     fail clash(entry, "it's now behind {json.quote(id)}, which isn't saved")
   }
@@ -116,6 +131,20 @@ pub fn Dispatcher.run(edit self, edit journal: Journal, options: checkers.Option
     }
   }
 
+  // A verdict is saved before it decides anything. So it's safe before anything behind it is
+  // checked, and a run whose save fails has decided nothing that isn't saved.
+  claim before Registry.decide(_, index, verdict) {
+    last Journal.save(_, replies, is_ruled) returned _
+      and is_ruled == (old @rulings).has(index)
+      and any reply in replies {
+        reply.job.index == index and reply.outcome == :answered(verdict)
+      }
+  }
+
+  // No checker is asked about a request that's saved or has a ruling.
+  claim before Checkers.ask(_, job) { (old self).needs_checker(job.index) }
+  claim before Checkers.ask_again(_, job) { (old self).needs_checker(job.index) }
+
   journal.prepare()
   var pool = Checkers.new(options)
   @dispatch(edit pool, edit journal, retries) catch e {
@@ -138,7 +167,7 @@ fn Dispatcher.stop_timing(edit self, index: Size) {
 }
 
 fn Dispatcher.dispatch(edit self, edit pool: Checkers, edit journal: Journal, retries: Int) {
-  proved require @is_in_step(pool)
+  proved require @is_in_step(pool) and not @is_ruling()
   claim @continues(old self)
 
   // No request is lost. Unless the run is cut short, each is decided, given up on or held back.
@@ -149,7 +178,7 @@ fn Dispatcher.dispatch(edit self, edit pool: Checkers, edit journal: Journal, re
   }
 
   while not is_interrupted() {
-    invariant @is_in_step(pool) and @continues(old self)
+    invariant @is_in_step(pool) and @continues(old self) and not @is_ruling()
 
     // The rulings go first, so that `next_job` can't hand one of their requests to a checker.
     if not @to_rule.is_empty() {
@@ -184,22 +213,41 @@ fn is_interrupted() -> Bool { tasks.is_canceled() }
 
 // Decides the requests with rulings that are free to go.
 fn Dispatcher.apply_rulings(edit self, edit journal: Journal) {
+  proved require not @is_ruling()
+  claim @continues(old self)
+  claim if succeeds {
+    not @is_ruling() and every job: Job { @awaits(job) == (old self).awaits(job) }
+  }
+
   var replies = List<Reply>()
-  while @to_rule.pop() is some(index) {
+  due = copy @to_rule
+  for at, index in due {
+    invariant @continues(old self) and @to_rule == due
+    invariant every job: Job { @awaits(job) == (old self).awaits(job) }
+    invariant every done in due[..at] { @registry.schedule.stages.get(done) != :ready }
+    invariant @is_ruling_on(replies)
+
     if @registry.schedule.stages[index] == :ready {
       replies.push(Reply { job: @start_one(index), outcome: :answered(@rulings[index]) })
     }
   }
 
+  @to_rule.clear()
   journal.save(replies, is_ruled: true)
-  for reply in replies { @decide(reply.job.index, @rulings[reply.job.index]) }
+  for at, reply in replies {
+    invariant @continues(old self) and @is_ruling_on(replies[at..])
+    invariant every job: Job { @awaits(job) == (old self).awaits(job) }
+
+    @decide(reply.job.index, @rulings[reply.job.index])
+  }
 }
 
 fn Dispatcher.await_replies(edit self, edit pool: Checkers, edit journal: Journal, retries: Int) {
   // Nothing that's free to go is left waiting while there's room for it.
   proved require not (pool.has_room() and @registry.schedule.stages.has(:ready))
-  proved require @is_in_step(pool)
-  claim if succeeds { @is_in_step(pool) }
+  proved require @to_rule.is_empty()
+  proved require @is_in_step(pool) and not @is_ruling()
+  claim if succeeds { @is_in_step(pool) and not @is_ruling() }
   claim @continues(old self)
 
   // A verdict is saved before it decides anything, so a save that fails leaves nothing to undo.
@@ -221,12 +269,16 @@ fn Dispatcher.await_replies(edit self, edit pool: Checkers, edit journal: Journa
       pool.owes(other) + to_retry[at..].count_of(other) == Int(@awaits(other))
     }
 
+    prove @awaits(job) and @continues(old self) and @registry.decisions[job.index] is none
+    prove (old self).needs_checker(job.index)
     pool.ask_again(job)
   }
 }
 
 // Starts the next request that's free to go, if there is one.
 fn Dispatcher.next_job(edit self) -> Job? {
+  proved require @to_rule.is_empty()
+  claim @to_rule.is_empty() and @is_ruling() == (old self).is_ruling()
   claim @continues(old self) and @registry.decisions == old @registry.decisions
   claim if result is none { not @registry.schedule.stages.has(:ready) }
   claim if result is some(job) { not (old self).awaits(job) }
@@ -240,6 +292,10 @@ fn Dispatcher.next_job(edit self) -> Job? {
 
 // Starts a request that's free to go and needs no checker.
 fn Dispatcher.start_one(edit self, index: Size) -> Job {
+  claim @continues(old self) and @to_rule == old @to_rule and result.index == index
+  claim @registry.schedule.stages == (old @registry.schedule.stages).with_item_at(index, :started)
+  claim @questions == (old @questions).with_entry(index, result.question)
+
   @registry.start_one(index)
   job = job_for(@registry, @catalog, index)
   @questions = proof_only(@questions.with_entry(index, job.question))
@@ -251,7 +307,7 @@ fn Dispatcher.record(edit self, reply: Reply, retries: Int) -> Bool {
   spec own = reply.job.index
 
   proved require @awaits(reply.job)
-  claim @continues(old self)
+  claim @continues(old self) and @is_ruling() == (old self).is_ruling()
   claim every job: Job {
     @awaits(job) == ((old self).awaits(job) and (result or job != reply.job))
   }
@@ -283,9 +339,22 @@ fn Dispatcher.record(edit self, reply: Reply, retries: Int) -> Bool {
 }
 
 fn Dispatcher.decide(edit self, index: Size, verdict: Decision) {
+  proved require not @abandoned.has(index) and (@rulings.get(index) else verdict) == verdict
+  claim @continues(old self)
+  claim @registry.schedule.stages[index] == :finished
+    and every other, before in old @registry.schedule.stages {
+      other == index or (@registry.schedule.stages[other] == :started) == (before == :started)
+    }
+
   @registry.decide(index, verdict)
   @verdicts = proof_only(@verdicts.with_entry(index, verdict))
-  for follower in @registry.schedule.followers[index] {
+  for at, follower in @registry.schedule.followers[index] {
+    invariant every other, _ in @rulings {
+      if (old @to_rule).has(other) or @registry.schedule.followers[index][..at].has(other) {
+        @to_rule.has(other)
+      }
+    }
+
     if @rulings.has(follower) { @to_rule.push(follower) }
   }
 
@@ -331,10 +400,33 @@ fn job_for(registry: Registry, catalog: Catalog, index: Size) -> Job {
   Job { index, id: request.id, question: protocol.question(request, catalog, registry.enrollment) }
 }
 
-// The job has been handed out, and its request has been neither decided nor given up on.
+spec fn Dispatcher.needs_checker(self, index: Size) -> Bool {
+  index < @registry.decisions.size
+    and @registry.decisions[index] is none
+    and not @rulings.has(index)
+}
+
+// Some request with a ruling has been started, and hasn't yet been decided.
+spec fn Dispatcher.is_ruling(self) -> Bool {
+  any index, _ in @rulings { @registry.schedule.stages.get(index) == :started }
+}
+
+// The replies have the ruling of each such request, once.
+spec fn Dispatcher.is_ruling_on(self, replies: [Reply]) -> Bool {
+  (every reply in replies {
+    @rulings.get(reply.job.index) is some(ruling) and reply.outcome == :answered(ruling)
+  })
+    and every index, _ in @rulings {
+      replies.count(reply => reply.job.index == index)
+        == Int(@registry.schedule.stages.get(index) == :started)
+    }
+}
+
+// The job has been handed to a checker, and its request has been neither decided nor given up on.
 spec fn Dispatcher.awaits(self, job: Job) -> Bool {
   @registry.schedule.stages.get(job.index) == :started
     and not @abandoned.has(job.index)
+    and not @rulings.has(job.index)
     and job.id == @registry.schedule.requests[job.index].id
     and @questions.get(job.index) == job.question
 }
@@ -347,6 +439,7 @@ spec fn Dispatcher.is_in_step(self, pool: Checkers) -> Bool {
 // It's the same run, and no decision has been changed.
 pub spec fn Dispatcher.continues(self, earlier: Dispatcher) -> Bool {
   identical(@catalog, earlier.catalog)
+    and identical(@rulings, earlier.rulings)
     and identical(@registry.start, earlier.registry.start)
     and @registry.schedule.requests == earlier.registry.schedule.requests
     and every index, decision in earlier.registry.decisions {

@@ -89,6 +89,9 @@ fn load(options: Options) -> Dispatcher {
 
 // Opens any journal, and restores its decisions.
 fn resume(edit run: Dispatcher, options: Options) -> Journal {
+  proved require not run.registry.schedule.stages.has(:started)
+  claim if succeeds { not run.registry.schedule.stages.has(:started) }
+
   file = options.journal else return Journal.absent()
   (opened, saved) = journal.open(file.path()) catch e {
     problem: Text = match e {

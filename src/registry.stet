@@ -111,6 +111,11 @@ pub fn Registry.decide(edit self, index: Size, take verdict: Decision) {
     other == index or (@schedule.stages[other] == :started) == (before == :started)
   }
 
+  // Only the requests just behind it can have become free.
+  claim every other, before in old @schedule.stages {
+    other == index or @schedule.stages[other] == before or @schedule.followers[index].has(other)
+  }
+
   claim @decisions[index] is some(decision)
     and results_from(decision, old verdict, is_possible(old @enrollment, @schedule.requests[index]))
 

@@ -106,6 +106,10 @@ pub fn Schedule.finish(edit self, index: Size) {
     other == index or @stages[other] == before or (before == :held and @stages[other] == :ready)
   }
 
+  claim every other, before in old @stages {
+    other == index or @stages[other] == before or @followers[index].has(other)
+  }
+
   @stages[index] = :finished
   spec before = @stages
   for at, follower in @followers[index] {
