@@ -23,6 +23,8 @@ pub fn open(path: Path) -> (Journal, List<Entry>) {
 // Gets ready for the first save. It always syncs, since a run that was killed may not have synced
 // its last save, and this one builds on that.
 pub fn Journal.prepare(edit self) {
+  claim if succeeds and old @log is not none { @is_synced() }
+
   edit log = @log else return
   tasks.uncanceled(forever, () => {
     if log.size > @intact_size {
@@ -38,6 +40,12 @@ pub fn Journal.prepare(edit self) {
 
 // Makes the verdicts among these replies safe from a power cut. A signal doesn't interrupt it.
 pub fn Journal.save(edit self, replies: [Reply], is_ruled: Bool) {
+  claim if succeeds
+      and old @log is not none
+      and replies.any(reply => reply.outcome is :answered(_)) {
+    io.Appender.add returned _ and @is_synced()
+  }
+
   edit log = @log else return
   entries = replies.filter_map(reply => entry_for(reply, is_ruled))
   if entries.is_empty() { return }
@@ -49,6 +57,10 @@ pub fn Journal.save(edit self, replies: [Reply], is_ruled: Bool) {
   })
 
   @save_count += 1
+}
+
+spec fn Journal.is_synced(self) -> Bool {
+  io.Appender.sync returned _ and @log is some(log) and log.synced_size == log.size
 }
 
 fn entry_for(reply: Reply, is_ruled: Bool) -> Entry? {

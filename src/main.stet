@@ -21,6 +21,10 @@ claim never uses registry.Registry.start_next except [dispatcher.Dispatcher.next
 claim never uses registry.Registry.start_one except [dispatcher.Dispatcher.start_one]
 claim never uses registry.Registry.decide except [dispatcher.Dispatcher.decide]
 
+// Nothing is written until the run has got past every refusal.
+claim never uses io.Appender.add except [dispatcher.Dispatcher.run]
+claim never uses io.Appender.cut_to except [dispatcher.Dispatcher.run]
+
 // A checker is told nothing but its jobs' questions.
 claim never uses children.Children.send except [checkers.Checkers.send]
 

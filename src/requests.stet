@@ -30,6 +30,8 @@ pub fn Request.lanes(self) -> List<Lane> {
 }
 
 pub fn positions_by_id(requests: [Request]) -> Map<Text, Size> {
+  claim every id, index in result { index < requests.size and requests[index].id == id }
+
   var positions = Map<Text, Size>()
   for index, request in requests { positions[request.id] = index }
   positions
