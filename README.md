@@ -11,14 +11,17 @@ the rest, those that unblock the longest chains go first. It runs on Linux.
 |-|-|
 | `-u`, `--university FILE` | The students, classes and starting rosters |
 | `-r`, `--requests FILE` | The requests, in arrival order |
+| `--journal FILE` | Where to save each decision as it's made, and to resume from |
+| `--rulings FILE` | Verdicts to use in place of the checker's |
 | `-j`, `--checkers N` | How many checkers to run at once, 4 by default |
 | `--retries N` | How many more tries a request gets if its checker fails, 2 by default |
 | `--timeout DURATION` | How long one try may take, as in `30s`, including a new checker's start-up but not the dispatcher's own delays. There's no limit by default |
 | `--max-answer BYTES` | How long a checker's line may be, with its line ending. It's 1048576 (1 MiB) by default |
 | `--top N` | How many classes to list as bottlenecks, 10 by default. With 0, reports can be compared |
 
-It exits with 0 if every request was decided, 1 if some weren't, 2 for a bad option or input, and 3
-if the report couldn't be written.
+It exits with 0 if every request was decided, 1 if some weren't, 2 for a bad option, input or
+journal, and 3 if a save failed or the report couldn't be written. With 2, no checker has started,
+there's no report, and an existing journal is unchanged.
 
 ## Input
 The university is a JSON object. `students` and `classes` map each name to its facts, which may be
@@ -52,46 +55,110 @@ One JSON object, on standard output. It's also printed in full after Ctrl-C, SIG
 may take a few seconds while the checkers stop. A second Ctrl-C quits at once, and loses the report.
 
 - `decisions` has each request's `id`, its `outcome` (`approved`, `denied` or `undecided`) and any
-  `reason`, in arrival order.
-- `rosters` has every class's students. To finish an incomplete run, put these in the university's
-  file, and run again with just the undecided requests.
+  `reason`, in arrival order. One that a ruling decided ends with `"ruled":true`.
+- `rosters` has every class's students. To finish an incomplete run that had no journal, put these in
+  the university's file, and run again with just the undecided requests.
 - `bottlenecks` has the classes that caused the most waiting. While a request is being checked, each
   later request for one of its classes is waiting. `waiting_ms` adds up that time over all of them,
-  and `requests_held` counts them. This part depends on timing, so it varies between runs.
+  and `requests_held` counts them. This part depends on timing, so it varies between runs. It
+  counts only this run's checks.
+
+## Resuming
+Give the run a journal. A missing or empty file starts a new one. After a kill, a power cut or a run
+that left requests undecided, run the same command again.
+
+    lanes -u university.json -r requests.jsonl --journal week.journal python3 checker.py
+
+Saved requests are never asked about again, the others get fresh tries, and the report covers them
+all. Leave the starting rosters in the university's file. You may edit both inputs between runs, say
+to append late requests or mend a student's facts, so long as every saved decision stands:
+
+- its request is still there,
+- every earlier request that shares its student or a class is saved too, and
+- the question that it would get in its turn is unchanged.
+
+Otherwise the run is refused, and names a missing request or else the earliest that doesn't stand.
+A damaged last save, as a crash leaves, is discarded with a warning, and its requests are handled
+again. Earlier damage is refused, and so is a journal that another run is using. If a save fails, the
+run stops checking, reports only the saved decisions and exits with 3.
+
+## Ruling by hand
+Each line of the rulings has the form of a checker's answer, with no other fields. To deny a request
+that crashes every checker, and so free those behind it:
+
+    echo '{"id":"r4","approved":false,"reason":"see the registrar"}' >> rulings.jsonl
+    lanes -u university.json -r requests.jsonl --journal week.journal --rulings rulings.jsonl python3 checker.py
+
+A ruling takes the place of the checker's verdict when its request's turn comes, and until then the
+request stays undecided. Approving the impossible is still a denial. Rulings also work without a
+journal. With one, a ruling that has decided its request is saved, and may then stay in the file or
+be left out. Any other ruling on a saved request is refused.
+
+## Going on with a new journal
+Raising a class's seats changes the questions of its saved requests, so it's refused. To make such an
+edit for just the requests that are left:
+
+1. Undo the edit, and get a report of what's saved. With `false` as the checker, nothing more is
+   decided.
+
+       lanes -u university.json -r requests.jsonl --journal week.journal --retries 0 false > so-far.json
+
+2. Make new inputs, with that report's rosters as the starting ones, and without the requests that it
+   decided or their rulings. This script writes them to the folder part2. The rulings are optional.
+
+       python3 example/carry_over.py part2 so-far.json university.json requests.jsonl rulings.jsonl
+
+3. Make the edit in part2/university.json, and start a new journal. Keep so-far.json, since later
+   reports don't have its decisions.
+
+       lanes -u part2/university.json -r part2/requests.jsonl --rulings part2/rulings.jsonl \
+         --journal part2/week.journal python3 checker.py
 
 ## What's proved and what's tested
 These are proved for any requests, any order of replies and any failures of checkers.
-- **The queue.** A request isn't handed out until every earlier one that shares its student or a
-  class has been decided. The dispatcher never waits while a request is free to go and the pool says
-  that it has room. Counting that room is only tested.
-- **The order.** Of the requests that are free to go, the one at the head of the longest chain is
-  handed out, and between equals the earliest. A chain is a series of requests in arrival order, each
-  sharing a student or a class with the one before.
+- **The queue.** A request isn't handed out, ruled on or restored from the journal until every earlier
+  one that shares its student or a class has been decided. The dispatcher never waits for checkers
+  while a request is free to go and either has a ruling or the pool says that it has room. Counting
+  that room is only tested.
+- **The order.** Of the requests that are free to go to a checker, the one at the head of the longest
+  chain is handed out, and between equals the earliest. A chain is a series of requests in arrival
+  order, each sharing a student or a class with the one before.
 - **One at a time.** If the checker gives the same answer to the same question, then every question is
   byte for byte the one that it would get if the requests were handled one at a time, and every
   decision is the one that would be made then. Once all are decided, the rosters match too. That a
   question has the right facts in it is only tested, and so is the reason given for denying the
-  impossible.
+  impossible. Rulings and saved verdicts count here as the checker's answers.
+- **Rulings.** A request with a ruling is decided by no other verdict, and no checker is asked about
+  it. Its entry for the report is marked as ruled exactly when it has been decided.
+- **Saving.** A checker's verdict or a ruling decides nothing until the journal's `save` has been
+  given it and has succeeded, which means that it has written and then synced the file. That the
+  right bytes are written, and read back after a crash, is only tested.
+- **Resuming.** If a run isn't refused, each verdict that was read from the journal has decided the
+  request with its id, whose question still has the saved SHA-256 hash, and no checker is asked
+  about it. Resuming decides nothing else. That a run is refused only when it should be, and which
+  request is named, are only tested. So is a whole series of runs.
 - **The rosters** are always those from carrying out the approved requests in arrival order, whatever
   the checker answers. An approved swap changes both classes and nothing else, and a denied request
   changes nothing. A request is approved exactly if its verdict approves it and it can be carried out.
 - **Failures.** A checker's failure decides nothing, changes no roster and lets no request go. A
-  request is only decided by a verdict that was read from a line with its id, and no two requests
-  share an id. A decision is never changed. Noticing a failure, and cutting each checker's output
-  into lines, are only tested.
-- **No request is lost.** If a run ends without a signal or a checker that can't start, each request
-  has been decided, has been given up on, or is behind an undecided one. That a run ends is only
-  tested, and so is the number of tries.
+  request that's neither saved nor ruled on is only decided by a verdict that was read from a line
+  with its id, and no two requests share an id. A decision is never changed. Noticing a failure, and
+  cutting each checker's output into lines, are only tested.
+- **No request is lost.** If a run ends without a signal, a failed save or a checker that can't
+  start, each request has been decided, has been given up on, or is behind an undecided one. That a
+  run ends is only tested, and so is the number of tries.
 - **The result.** A request's entry for the report has its own id and outcome, and its decision's
   reason. Exit code 0 is never chosen for a run that leaves a request undecided. Putting the report
   together, printing it and exiting with the chosen code are only tested.
 
 The proofs start from the input as it was read. They take it that writing a question doesn't panic,
 as it would for an unknown student or class. Refusing those is only tested, like the rest of reading
-the input. That no more than `--checkers` run at once is checked whenever one is started. That a
-good answer is never taken for a failure is only tested.
+the input and the rulings. That no more than `--checkers` run at once is checked whenever one is
+started. That a good answer is never taken for a failure is only tested.
 
-Also only tested: the processes, timeouts, the limit on a line, closed pipes, signals and the
-bottlenecks. The tests compare whole runs with a one-at-a-time model, on a simulated machine and with
-50,000 requests on real checkers that crash. Other real checkers flood their output or close their
-pipes, and real runs are suspended, or get a signal at each stage.
+Also only tested: the processes, timeouts, the limit on a line, closed pipes, signals, the
+bottlenecks, the journal's lock and telling its kinds of damage apart. The tests compare whole runs
+with a one-at-a-time model, on a simulated machine and with 50,000 requests on real checkers that
+crash. Other real checkers flood their output or close their pipes, and real runs are suspended, or
+get a signal at each stage. Runs with a journal are killed and resumed on both. Power cuts are only
+simulated.

@@ -181,6 +181,25 @@ def check_rulings_alone():
     expect(1, RULED_REPORT, command(university(), requests, checker("r2", "r9"), None, rulings))
 
 
+def check_new_journal():
+    """This is how README.md says to raise a class's seats."""
+    rulings = [{"id": "r1", "approved": True}, CONSENT]
+    assert run(command(university(), TUESDAY, checker(), "old", rulings)).returncode == 1
+    report = run(command(university(), TUESDAY, ["--retries", "0", "false"], "old")).stdout
+    Path("report").write_text(report)
+    script = Path(__file__).parent / "../example/carry_over.py"
+    inputs = ["report", "university", "requests", "rulings"]
+    subprocess.run([sys.executable, script, "next", *inputs], check=True)
+
+    facts = json.loads(Path("next/university.json").read_text())
+    facts["classes"]["law"]["seats"], facts["students"]["di"] = 3, {}
+    Path("next/university.json").write_text(json.dumps(facts))
+    options = "-u university.json -r requests.jsonl --rulings rulings.jsonl --journal j".split()
+    result = json.loads(run([os.environ["PROGRAM"], *options, *checker()], cwd="next").stdout)
+    assert [entry["id"] for entry in result["decisions"]] == ["r4", "r5", "r8"], result
+    assert result["rosters"] == {"art": ["bo"], "bio": ["ann"], "law": ["ann", "bo", "di"]}
+
+
 def check_lock():
     """The checker, and what cleans up after it, are frozen so that they outlive the killed run."""
     hanging = ["sh", "-c", "echo $$ $PPID > pids.new; mv pids.new pids; exec sleep 60"]
@@ -216,6 +235,7 @@ def check_failed_save(room):
 
 check_week()
 check_rulings_alone()
+check_new_journal()
 check_lock()
 for size in [0, 5, 100, 300, 500]:
     check_failed_save(size)
