@@ -140,6 +140,10 @@ fn Dispatcher.restore_one(edit self, index: Size, entry: Entry) {
     }
   }
 
+  claim before Registry.decide(_, decided, verdict) {
+    decided == index and verdict == entry.verdict
+  }
+
   if @registry.held_behind(index) is some(id) {
     fail clash(entry, "it's now behind {json.quote(id)}, which isn't saved")
   }

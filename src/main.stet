@@ -16,10 +16,17 @@ import ./registry
 import ./report
 import ./saves
 
-// Requests are only started and decided by the dispatcher's loop, which the proofs are about.
+// Requests are only started and decided by the dispatcher's `run` and `restore`, which the proofs
+// are about.
 claim never uses registry.Registry.start_next except [dispatcher.Dispatcher.next_job]
 claim never uses registry.Registry.start_one except [dispatcher.Dispatcher.start_one]
 claim never uses registry.Registry.decide except [dispatcher.Dispatcher.decide]
+
+claim never uses dispatcher.Dispatcher.decide except [
+  dispatcher.Dispatcher.record,
+  dispatcher.Dispatcher.apply_rulings,
+  dispatcher.Dispatcher.restore_one,
+]
 
 // Nothing is written until the run has got past every refusal.
 claim never uses io.Appender.add except [dispatcher.Dispatcher.run]
