@@ -1,19 +1,20 @@
 # Notes
 
 ## Open questions about the spec
-- **When is a question unchanged?** Here it has to be the same byte for byte, as the checker would
-  read it. So spacing in the university's file doesn't matter, but reordering a class's facts or
-  writing `2.0` for `2` is refused, since only the checker knows what they mean. That goes for a
-  ruled request too, though no checker saw its question.
-- **What if the journal opens, but can't be written or synced at the start of a run?** It's taken as
-  a failed save, with exit code 3 and a report of what the journal holds, and not as a refusal.
+- **Should a denial be reused once its facts have changed?** The ticket for `--reuse-denials` makes
+  no exception. But if a seat has opened since, that would refuse the student and give the seat to a
+  later request, against rule 2. So a denial is only reused if the repeat's question is the same but
+  for its id. After any change to its classes' rosters or the student's classes, the repeat goes to
+  a checker, even if the class is still full, since only the checker knows what matters.
 
 ## Rules that must always hold
-1. Nobody jumps the queue. A request isn't checked or ruled on until every earlier one that shares
-   its student or one of its classes has been decided, even if a checker crashes or a run is resumed.
+1. Nobody jumps the queue. A request isn't checked, ruled on or denied as a repeat until every earlier
+   one that shares its student or one of its classes has been decided, even if a checker crashes or a
+   run is resumed.
 2. With a repeatable checker, the decisions and rosters are those of handling the requests one at a
    time in arrival order, with the rulings in place of those verdicts. That holds for the final
-   requests after any series of stopped and resumed runs.
+   requests after any series of stopped and resumed runs, and with `--reuse-denials` if the checker
+   also pays no heed to ids.
 3. A swap changes both classes or neither, and only an approved request changes anything.
 4. A request is held back only by an earlier undecided one that shares its student or a class. Of
    those that are free to go to a checker, the one at the head of the longest chain goes first.
@@ -24,6 +25,8 @@
    and before it's reported.
 9. A refusal exits with 2 before a checker starts, prints no report and leaves an existing journal
    unchanged.
+10. `--reuse-denials` never approves a request by itself, and every repeat has its own entry in the
+    report.
 
 ## Other rules
 - Any mistake in the input refuses the whole batch before a checker starts, with exit code 2. That
@@ -32,9 +35,19 @@
 - A request that can't be carried out still goes to the checker, and is denied whatever that says.
 - A ruling is applied as soon as its request's turn comes, even if every checker is busy. A ruled
   request that's queued behind a check counts as waiting, like any other.
+- So is a reused denial, and its request counts as waiting in the same way.
+- A denial is still reused if its facts have changed and then changed back. Only the latest earlier
+  request is looked at, even if one before that was denied on the same facts.
+- A checker's own denial of the impossible is reused, like any other.
 - For a ruling to match the saved one, what counts is what the registrar wrote, even if it approved
   the impossible. A reason that's missing, null or empty is the same reason.
-- Verdicts that arrive together are one save, and so are rulings whose turns come together.
+- A question is unchanged only if it's the same byte for byte, as the checker would read it. So
+  spacing in the university's file doesn't matter, but reordering a class's facts or writing `2.0`
+  for `2` is refused. That goes for a saved ruling or reused denial too, though no checker saw it.
+- A journal that opens, but can't be written or synced at the start of a run, is a failed save and
+  not a refusal. The run exits with 3, and reports what the journal holds.
+- Verdicts that arrive together are one save. So are rulings whose turns come together, and so are
+  such reused denials.
 - Damage to a journal is taken for its last save's unless some trace of another save follows it. So
   a journal that has lost its end looks like an older one.
 - A journal that's moved, replaced or added to during a run makes the next save fail.
