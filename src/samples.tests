@@ -32,6 +32,16 @@ pub fn share_something(a: Request, b: Request) -> Bool {
     or [a.drop, a.add].any(class => { class is not none and (class == b.drop or class == b.add) })
 }
 
+// The position of the request that this one repeats, if it's a repeat.
+pub fn latest_alike(requests: [Request], index: Size) -> Size? {
+  request = requests[index]
+  requests[..index].find_last_where(earlier => {
+    earlier.student == request.student
+      and earlier.add == request.add
+      and earlier.drop == request.drop
+  })
+}
+
 // The length of the longest chain of conflicts from each request, found by comparing every pair.
 pub fn slow_chain_lengths(requests: [Request]) -> List<Int> {
   var lengths = List.filled(requests.size, 1)
