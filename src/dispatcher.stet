@@ -8,6 +8,7 @@ import ./input { Catalog, University }
 import ./journal { Journal }
 import ./protocol
 import ./registry { Decision, Registry, results_from }
+import ./repeats { find_repeats }
 import ./requests { Request, positions_by_id }
 import ./saves { Entry }
 import ./turns { SerialRun, agrees, is_serial, same_rosters }
@@ -19,6 +20,13 @@ pub type Dispatcher {
   pub readonly rulings: Map<Size, Decision>,
   // The requests with rulings whose turns may have come.
   to_rule: List<Size>,
+  // The request that each repeat repeats. It's empty unless denials are reused.
+  repeats: Map<Size, Size>,
+  // The requests that a checker denied, each with its question's fingerprint. Reused and restored
+  // denials count too. It's only kept if there are `repeats`.
+  denials: Map<Size, Text> = Map(),
+  // The repeats whose turns may have come.
+  to_reuse: List<Size> = [],
   // The requests that were given up on, each with its last failure. They stay in their lanes.
   pub readonly abandoned: Map<Size, Text> = Map(),
   // The time from when each request was first sent to a checker until it was decided or given up
@@ -56,6 +64,7 @@ pub fn Dispatcher.new(
   take university: University,
   take requests: List<Request>,
   take rulings: Map<Size, Decision>,
+  reuses_denials: Bool = false,
 ) -> Dispatcher {
   claim result.registry.schedule.requests == old requests
     and identical(result.registry.start, old university.enrollment)
@@ -65,7 +74,8 @@ pub fn Dispatcher.new(
 
   University { catalog, enrollment } = take university
   to_rule = rulings.keys()
-  Dispatcher { catalog, registry: Registry.new(enrollment, requests), rulings, to_rule }
+  repeats = if reuses_denials { find_repeats(requests) } else { Map<Size, Size>() }
+  Dispatcher { catalog, registry: Registry.new(enrollment, requests), rulings, to_rule, repeats }
 }
 
 // A saved decision that the inputs no longer allow.
@@ -158,7 +168,7 @@ fn Dispatcher.restore_one(edit self, index: Size, entry: Entry) {
   }
 
   if entry.is_ruled { @rulings[index] = entry.verdict }
-  @decide(index, entry.verdict)
+  @decide(job, entry.verdict)
 }
 
 fn clash(entry: Entry, problem: Str) -> Clash {
@@ -237,6 +247,12 @@ fn Dispatcher.dispatch(edit self, edit pool: Checkers, edit journal: Journal, re
       continue
     }
 
+    // So do the repeats, which needn't wait for a checker to be free.
+    if not @to_reuse.is_empty() {
+      @reuse_denials(edit journal)
+      continue
+    }
+
     while pool.has_room() and @next_job() is some(job) {
       index = job.index
       pool.ask(job)
@@ -289,8 +305,38 @@ fn Dispatcher.apply_rulings(edit self, edit journal: Journal) {
     invariant @continues(old self) and @is_ruling_on(replies[at..])
     invariant every job: Job { @awaits(job) == (old self).awaits(job) }
 
-    @decide(reply.job.index, @rulings[reply.job.index])
+    @decide(reply.job, @rulings[reply.job.index])
   }
+}
+
+// Denies the repeats that are free to go and need no checker.
+fn Dispatcher.reuse_denials(edit self, edit journal: Journal) {
+  var replies = List<Reply>()
+  for index in replace(edit @to_reuse, []) {
+    if @registry.schedule.stages[index] == :ready and @denial_for(index) is some(denial) {
+      replies.push(Reply { job: @start_one(index), outcome: :answered(denial) })
+    }
+  }
+
+  journal.save(replies, is_ruled: false)
+  for reply in replies {
+    :answered(denial) = reply.outcome else panic("each of these replies is a denial")
+    @decide(reply.job, denial)
+  }
+}
+
+// Returns the denial to reuse for a repeat whose turn has come, if there is one. A denial only
+// holds for the facts that it was given on. Once they change, as when a seat opens, one at a time
+// might approve the repeat.
+fn Dispatcher.denial_for(self, index: Size) -> Decision? {
+  earlier = try @repeats.get(index)
+  asked_then = try @denials.get(earlier)
+
+  // The two requests differ only in their ids, so this is the repeat's question with the earlier
+  // id.
+  request = @registry.schedule.requests[earlier]
+  asked_now = saves.fingerprint(protocol.question(request, @catalog, @registry.enrollment))
+  if asked_now == asked_then { @registry.decisions[earlier] } else { none }
 }
 
 fn Dispatcher.await_replies(edit self, edit pool: Checkers, edit journal: Journal, retries: Int) {
@@ -382,23 +428,30 @@ fn Dispatcher.record(edit self, reply: Reply, retries: Int) -> Bool {
   match reply.outcome {
     :answered(verdict) => {
       @stop_timing(index)
-      @decide(index, verdict)
+      @decide(reply.job, verdict)
       false
     }
     :failed(problem) => @count_failure(reply.job, problem, retries)
   }
 }
 
-fn Dispatcher.decide(edit self, index: Size, verdict: Decision) {
-  proved require not @abandoned.has(index) and (@rulings.get(index) else verdict) == verdict
+fn Dispatcher.decide(edit self, job: Job, verdict: Decision) {
+  spec own = job.index
+
+  proved require not @abandoned.has(own) and (@rulings.get(own) else verdict) == verdict
   claim @continues(old self)
-  claim @registry.schedule.stages[index] == :finished
+  claim @registry.schedule.stages[own] == :finished
     and every other, before in old @registry.schedule.stages {
-      other == index or (@registry.schedule.stages[other] == :started) == (before == :started)
+      other == own or (@registry.schedule.stages[other] == :started) == (before == :started)
     }
 
+  index = job.index
   @registry.decide(index, verdict)
   @verdicts = proof_only(@verdicts.with_entry(index, verdict))
+  if not @repeats.is_empty() and not verdict.is_approved and not @rulings.has(index) {
+    @denials[index] = saves.fingerprint(job.question)
+  }
+
   for at, follower in @registry.schedule.followers[index] {
     invariant every other, _ in @rulings {
       if (old @to_rule).has(other) or @registry.schedule.followers[index][..at].has(other) {
@@ -406,7 +459,11 @@ fn Dispatcher.decide(edit self, index: Size, verdict: Decision) {
       }
     }
 
-    if @rulings.has(follower) { @to_rule.push(follower) }
+    if @rulings.has(follower) {
+      @to_rule.push(follower)
+    } else if @repeats.has(follower) {
+      @to_reuse.push(follower)
+    }
   }
 
   prove every run: SerialRun {

@@ -25,6 +25,7 @@ claim never uses registry.Registry.decide except [dispatcher.Dispatcher.decide]
 claim never uses dispatcher.Dispatcher.decide except [
   dispatcher.Dispatcher.record,
   dispatcher.Dispatcher.apply_rulings,
+  dispatcher.Dispatcher.reuse_denials,
   dispatcher.Dispatcher.restore_one,
 ]
 
@@ -41,6 +42,7 @@ data Options {
   requests: cli.File,           // a JSON request on each line, in arrival order
   journal: cli.File?,           // where to save decisions, and to resume from
   rulings: cli.File?,           // verdicts to use in place of a checker's, one on each line
+  reuse_denials: Bool,          // spare the checker a denied request's repeats on the same facts
   checkers: Count = 4,          // how many checkers to run at once
   retries: Retries = 2,         // how many more tries a request gets if its checker fails
   timeout: Timeout?,            // how long a checker may take over one request, as in 30s
@@ -55,6 +57,7 @@ Options is cli.Cli {
   requests as "-r --requests FILE"
   journal as "--journal FILE"
   rulings as "--rulings FILE"
+  reuse_denials as "--reuse-denials"
   checkers as "-j --checkers N"
   retries as "--retries N"
   timeout as "--timeout DURATION"
@@ -95,7 +98,7 @@ fn load(options: Options) -> Dispatcher {
     Map<Size, registry.Decision>()
   }
 
-  Dispatcher.new(university, requests, rulings)
+  Dispatcher.new(university, requests, rulings, options.reuse_denials)
 }
 
 // Opens any journal, and restores its decisions.

@@ -786,3 +786,102 @@ test "of two runs that start together, only one gets the journal"
     expect_one_at_a_time(journaled(), last_seat, Map())
   })
 }
+
+// Art is full once these are approved.
+const full_art: List<Sample> = [:add(:ann, :art), :add(:bo, :art)]
+
+// Runs these after `full_art`, and returns their outcomes and which of them a checker was asked
+// about.
+fn reusing(samples: List<Sample>, options: Str = "") -> (Text, Text) {
+  write_file("r", request_lines(full_art + samples))
+  seen = Lab.events().size
+  report = report_of(lanes("--reuse-denials {options}"))
+  outcomes = Report { ..report, decisions: copy report.decisions[2..] }.outcomes()
+  (outcomes, asked_since(seen).filter(id => id != "0" and id != "1").sorted().join(" "))
+}
+
+test "repeats of a denied request get its reason, and no checker is asked"
+    with scenarios, Lab = LabState {} {
+  with_requests(full_art + List<Sample>.filled(4, :add(:cy, :art)), () => {
+    spared = lanes("--reuse-denials --top 0")
+    expect asked_since(0) == ["0", "1", "2"]
+    expect spared.stdout.contains(`{"id":"5","outcome":"denied","reason":"no room"}`)
+
+    seen = Lab.events().size
+    expect lanes("--top 0") == spared and asked_since(seen).size == 6
+  })
+}
+
+test "a seat that has opened goes to the repeat, and not to a later request"
+    with scenarios, Lab = LabState {} {
+  with_requests([], () => {
+    expect reusing([:add(:cy, :art), :drop(:ann, :art), :add(:cy, :art), :add(:di, :art)])
+      == ("denied, approved, approved, denied", "2 3 4 5")
+  })
+}
+
+test "a denial is reused just if the repeat's facts are the same"
+    with scenarios, Lab = LabState {} {
+  (between, asked) = each<(List<Sample>, Str)>(
+    ([:add(:di, :bio), :add(:ann, :bio)], "2 3 4"),     // The question shows neither.
+    ([:drop(:ann, :art), :add(:ann, :art)], "2 3 4"),   // The roster has changed back.
+    ([:drop(:ann, :art), :add(:di, :art)], "2 3 4 5"),  // It's as full, but with someone else.
+    ([:add(:di, :bio), :add(:cy, :chem)], "2 3 4 5"),   // The student has another class.
+  )
+  again: List<Sample> = [:add(:cy, :art)]
+  with_requests([], () => {
+    expect reusing(again + between + again + again)
+      == ("denied, approved, approved, denied, denied", asked)
+  })
+}
+
+test "a denial of the impossible is only reused if it was the checker's"
+    with scenarios, Lab = LabState {} {
+  with_requests([], () => {
+    expect reusing([:add(:ann, :art), :add(:ann, :art)]) == ("denied, denied", "2")
+    expect reusing([:drop(:cy, :art), :drop(:cy, :art)]) == ("denied, denied", "2 3")
+  })
+}
+
+test "a ruling decides a repeat, and isn't reused" with scenarios, Lab = LabState {} {
+  samples = List<Sample>.filled(4, :add(:cy, :art))
+  with_requests([], () => {
+    write_rulings(Map.of_pairs([("3", false)]))
+    expect reusing(samples, "--rulings rulings") == ("denied, denied, denied, denied", "2 4")
+    write_rulings(Map.of_pairs([("5", true)]))
+    expect reusing(samples, "--rulings rulings") == ("denied, denied, denied, approved", "2")
+  })
+}
+
+test "a repeat waits for its turn, but not for a checker" with scenarios, Lab = LabState {} {
+  // The only checker gets stuck on 4, which heads a longer chain than the repeat 3 does.
+  Lab.plan("4", :sleeps(1h))
+  samples: List<Sample> = [
+    :add(:cy, :art),
+    :add(:cy, :art),
+    :add(:di, :bio),
+    :add(:di, :chem),
+    :add(:di, :art),
+    :add(:cy, :art),
+  ]
+  with_requests(full_art + samples, () => {
+    process = start_command("-u u -r r -j 1 --reuse-denials checker")
+    scenarios.wait(1m)
+    process.signal(:term)
+    expect process.wait_for_exit(10s) == 143
+    expect report_of(CommandResult { stdout: process.stdout() }).outcomes()
+      == "approved, approved, denied, denied, "
+        + "the run stopped early, held behind 4, held behind 5, held behind 6"
+  })
+}
+
+test "a reused denial causes no waiting, even while it's saved" with scenarios, Lab = LabState {} {
+  with_requests([], () => {
+    expect reusing([:add(:cy, :art)], "--journal j") == ("denied", "2")
+    write_file("r", request_lines(full_art + List<Sample>.filled(3, :add(:cy, :art))))
+    started = Exec.calls.size
+    result = lanes("--journal j --reuse-denials")
+    expect result.exit_code == 0 and report_of(result).bottlenecks.is_empty()
+    expect Exec.calls.size == started
+  })
+}

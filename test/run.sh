@@ -31,6 +31,8 @@ expect 1 "can't start ./missing" -u u -r r ./missing
 expect 1 "can't start ./u" -u u -r r ./u
 expect 2 'no such file or folder' -u missing -r r cat
 expect 0 usage --help
+expect 0 --reuse-denials --help
+expect 2 --reuse-denials -u u -r r --reuse-denials=yes cat
 
 code=0
 "$PROGRAM" -u u -r r sh -c "$approve" > /dev/full 2> out || code=$?
