@@ -8,7 +8,7 @@ import server/scenarios { CommandResult, read_file_bytes, run_command, start_com
 import ./protocol { Answer, Question }
 import ./requests { Request }
 import ./samples {
-  Class, Sample, Seats, allows, one_at_a_time, roster_in, share_something, to_requests,
+  Class, Sample, Seats, allows, one_at_a_time, roster_in, share_something, to_requests, unspared,
 }
 
 // What the checker does about a request, besides applying `samples.allows`.
@@ -883,5 +883,115 @@ test "a reused denial causes no waiting, even while it's saved" with scenarios, 
     result = lanes("--journal j --reuse-denials")
     expect result.exit_code == 0 and report_of(result).bottlenecks.is_empty()
     expect Exec.calls.size == started
+  })
+}
+
+// A step makes a new request or else repeats an earlier one, which generated samples seldom do.
+type Step = fresh(Sample) | again(u8) | again_last
+
+// A step's ruling is only used if its last part is true, so that most have none.
+type Steps = List<(Step, Try, Bool?, Bool)> where it.size <= 14
+
+fn with_repeats(steps: Steps) -> List<(Sample, Try, Bool?)> {
+  var batch: List<(Sample, Try, Bool?)> = []
+  for sample in full_art + [:add(:cy, :art)] { batch.push((sample, :quick, none)) }
+  for (step, attempt, ruling, is_used) in steps {
+    sample = match step {
+      :fresh(new) => new
+      :again(pick) => batch[Int(pick) % batch.size].0
+      :again_last => batch[batch.size - 1].0
+    }
+
+    batch.push((sample, attempt, if is_used { ruling } else { none }))
+  }
+
+  batch
+}
+
+test "reusing denials matches one at a time, and spares just the repeats on the same facts" (
+  steps: Steps,
+  size: PoolSize,
+) with scenarios, Lab = LabState {} {
+  batch = with_repeats(steps)
+  for index, (_, attempt, _) in batch { Lab.plan("{index}", attempt.quirk) }
+
+  (samples, rulings) = (batch.map(item => item.0), rulings_in(batch))
+  with_requests(samples, () => {
+    write_rulings(rulings)
+    result = lanes("-j {size} --timeout 10s --rulings rulings --reuse-denials")
+    expect_one_at_a_time(result, samples, rulings)
+    expect Set.of(asked_since(0)) == Set.of(unspared(to_requests(samples), rulings))
+  })
+}
+
+// Each day some more requests arrive, and there's a run with or without the option.
+type ReusingDays = List<(PoolSize, Bool)> where it.size <= 5
+
+test "a saved denial is reused, and a reused one stays, through any series of runs" (
+  steps: Steps,
+  days: ReusingDays,
+) with scenarios, Lab = LabState {} {
+  batch = with_repeats(steps)
+  with_requests([], () => {
+    var count = 0
+    for (arrivals, reuses) in days + [(4, true)] {
+      saved_count = min(count, batch.size)
+      count += arrivals
+      arrived = batch.first_items(count)
+      (samples, rulings) = (arrived.map(item => item.0), rulings_in(arrived))
+      requests = to_requests(samples)
+      write_file("r", request_lines(samples))
+
+      // A saved ruling is left out of the file, and still isn't taken for a checker's denial.
+      late = requests[saved_count..].map(request => "{request.id}")
+      var new_rulings = copy rulings
+      new_rulings.retain((id, _) => late.has(id))
+      write_rulings(new_rulings)
+
+      seen = Lab.events().size
+      result = journaled("--rulings rulings {if reuses { "--reuse-denials" } else { "" }}")
+      expect_one_at_a_time(result, samples, rulings)
+      needed = if reuses { unspared(requests, rulings) } else { late }
+      expect asked_since(seen).sorted()
+        == late.filter(id => needed.has(id) and not rulings.has(id)).sorted()
+    }
+  })
+}
+
+test "a reused denial that can't be saved decides nothing" with scenarios, Lab = LabState {} {
+  with_requests([], () => {
+    expect reusing([:add(:cy, :art)], "--journal j") == ("denied", "2")
+    write_file("r", request_lines(full_art + [:add(:cy, :art), :add(:cy, :art)]))
+    scenarios.set_disk_fault(:full)
+    result = journaled("--reuse-denials")
+    expect result.exit_code == 3
+    expect report_of(result).outcomes() == "approved, approved, denied, the run stopped early"
+  })
+}
+
+test "a saved reused denial takes no ruling" with scenarios, Lab = LabState {} {
+  with_requests([], () => {
+    expect reusing([:add(:cy, :art), :add(:cy, :art)], "--journal j") == ("denied, denied", "2")
+    write_rulings(Map.of_pairs([("3", true)]))
+    expect_refusal(
+      `j: the decision on "3" has to stand, but a new ruling would replace it`,
+      "--reuse-denials --rulings rulings",
+    )
+  })
+}
+
+test "whatever fails on the machine, a reused denial that was reported or built on survives"
+    with scenarios, Lab = LabState {} {
+  set_time_limit(120s)
+  samples = full_art + [:add(:cy, :art), :add(:cy, :art), :add(:cy, :art), :drop(:ann, :art)]
+  with_requests(samples, () => {
+    first = simulate(() => journaled("--timeout 1m --reuse-denials"))
+    expect not asked_since(0).any(id => id == "3" or id == "4")
+    (safe, seen) = (promised(first.stdout, samples), Lab.events().size)
+    scenarios.power_loss()
+
+    // Without the option, a checker is asked about every repeat that wasn't saved.
+    expect_one_at_a_time(journaled(), samples, Map())
+    expect not asked_since(seen).any(id => safe.has(id))
   })
 }

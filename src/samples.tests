@@ -97,6 +97,30 @@ pub fn one_at_a_time(
   approvals
 }
 
+// The ids of the requests that need a checker when denials are reused, handled one at a time.
+pub fn unspared(requests: [Request], rulings: Map<Text, Bool>) -> List<Text> {
+  var seats: Seats = [], ids = List<Text>()
+  var denied_on = List<Seats?>()  // the seats that each request saw, if the checker denied it
+  for index, request in requests {
+    own = seats.filter(((student, _)) => student == request.student)
+    facts = seats
+      .filter(((student, class)) => {
+        student == request.student or request.add == class or request.drop == class
+      })
+      .sorted()
+
+    is_ruled = rulings.has(request.id)
+    is_spared = latest_alike(requests, index) is some(earlier) and denied_on[earlier] == facts
+    if not is_ruled and not is_spared { ids.push(request.id) }
+
+    is_allowed = allows(request, seats.count(((_, class)) => request.add == class), own.size)
+    denied_on.push(if is_ruled or is_allowed { none } else { facts })
+    _ = one_at_a_time(edit seats, [request], rulings)
+  }
+
+  ids
+}
+
 pub fn roster_in(seats: Seats, class: Str) -> List<Text> {
   seats.filter(seat => seat.1 == class).map(seat => seat.0).sorted()
 }
