@@ -250,6 +250,7 @@ fn Dispatcher.dispatch(edit self, edit pool: Checkers, edit journal: Journal, re
     // So do the repeats, which needn't wait for a checker to be free.
     if not @to_reuse.is_empty() {
       @reuse_denials(edit journal)
+      _ = tasks.yield_now()  // A signal only arrives at a wait, and a long chain may have no other.
       continue
     }
 

@@ -3,8 +3,10 @@
 import json
 import os
 import random
+import signal
 import subprocess
 import sys
+import time
 from pathlib import Path
 
 # This denies a student with a hold, and an add to a full class. It logs the ids that it's asked
@@ -58,12 +60,15 @@ def checker(*crashing_ids):
     return [sys.executable, "-c", CHECKER, *crashing_ids]
 
 
-def run(requests, words, university=UNIVERSITY):
+def command(requests, words, university):
     write_lines("u", [university])
     write_lines("r", numbered(requests))
     write_lines("asked", [])
-    command = [os.environ["PROGRAM"], "-u", "u", "-r", "r", "--top", "0", *words]
-    result = subprocess.run(command, capture_output=True, text=True)
+    return [os.environ["PROGRAM"], "-u", "u", "-r", "r", "--top", "0", *words]
+
+
+def run(requests, words, university=UNIVERSITY):
+    result = subprocess.run(command(requests, words, university), capture_output=True, text=True)
     return result.returncode, result.stdout
 
 
@@ -159,8 +164,29 @@ def check_many():
     assert run(requests, ["--journal", "many", "./no-such-checker"], university) == plain
 
 
+def check_signal():
+    """The roster is so long that these repeats would take a minute, and a signal cuts them short."""
+    students = [f"s{n}" for n in range(20_000)]
+    university = {
+        "students": {name: {} for name in ["bo", *students]},
+        "classes": {"art": {"seats": 1}},
+        "rosters": {"art": students},
+    }
+    words = command([add("bo", "art")] * 50_000, [REUSE, *checker()], university)
+    process = subprocess.Popen(words, stdout=subprocess.PIPE)
+    while not Path("asked").read_text():
+        assert process.poll() is None
+        time.sleep(0.02)
+
+    time.sleep(0.5)
+    process.terminate()
+    decisions = json.loads(process.communicate()[0])["decisions"]
+    assert process.returncode == -signal.SIGTERM and decisions[-1]["outcome"] == "undecided"
+
+
 check_repeats()
 check_swaps_and_approvals()
 check_rulings()
 check_journal()
 check_many()
+check_signal()
