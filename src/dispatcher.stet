@@ -8,10 +8,10 @@ import ./input { Catalog, University }
 import ./journal { Journal }
 import ./protocol
 import ./registry { Decision, Registry, results_from }
-import ./repeats { find_repeats }
+import ./repeats { find_repeats, is_repeat }
 import ./requests { Request, positions_by_id }
 import ./saves { Entry }
-import ./turns { SerialRun, agrees, is_serial, same_rosters }
+import ./turns { SerialRun, agrees, ignores_id, is_serial, same_rosters }
 
 pub type Dispatcher {
   pub readonly catalog: Catalog,
@@ -39,6 +39,8 @@ pub type Dispatcher {
   questions: ProofOnly<SpecMap<Size, Text>> = proof_only(SpecMap<Size, Text>()),
   // What the checker or the registrar said, for each request that has been decided.
   verdicts: ProofOnly<SpecMap<Size, Decision>> = proof_only(SpecMap<Size, Decision>()),
+  // The repeats that this run denied without a checker, each with the request that it repeats.
+  reused: ProofOnly<SpecMap<Size, Size>> = proof_only(SpecMap<Size, Size>()),
 }
   claim every index, stage in @registry.schedule.stages {
     @questions.has(index) == (stage is :started | :finished)
@@ -53,6 +55,23 @@ pub type Dispatcher {
   claim every index, ruling in @rulings {
     (if @registry.schedule.stages.get(index) == :ready { @to_rule.has(index) })
       and (if @verdicts.has(index) { @verdicts.get(index) == ruling })
+  }
+
+  claim every later, earlier in @repeats { is_repeat(@registry.schedule.requests, later, earlier) }
+  claim every index: Size {
+    if @reused.get(index) is some(earlier) {
+      @verdicts.has(index) and @repeats.get(index) == earlier and @denials.has(earlier)
+    }
+  }
+
+  // What's kept for reuse is never an approval, even of the impossible, and never a ruling.
+  claim every index, fingerprint in @denials {
+    @verdicts.get(index) is some(verdict)
+      and not verdict.is_approved
+      and not @rulings.has(index)
+      and @registry.decisions.get(index) == some(some(verdict))
+      and @questions.get(index) is some(question)
+      and saves.fingerprint(question) == fingerprint
   }
 
   // Given a repeatable checker, the questions and decisions so far are those of one at a time.
@@ -71,6 +90,7 @@ pub fn Dispatcher.new(
     and identical(result.catalog, old university.catalog)
     and identical(result.rulings, old rulings)
   claim every stage in result.registry.schedule.stages { stage is :held | :ready }
+  claim reuses_denials or result.repeats.is_empty()
 
   University { catalog, enrollment } = take university
   to_rule = rulings.keys()
@@ -168,7 +188,7 @@ fn Dispatcher.restore_one(edit self, index: Size, entry: Entry) {
   }
 
   if entry.is_ruled { @rulings[index] = entry.verdict }
-  @decide(job, entry.verdict)
+  @decide(job, entry.verdict, is_reused: proof_only(false))
 }
 
 fn clash(entry: Entry, problem: Str) -> Clash {
@@ -180,26 +200,22 @@ pub fn Dispatcher.run(edit self, edit journal: Journal, options: checkers.Option
   proved require not @registry.schedule.stages.has(:started)
   claim @continues(old self)
 
-  // A request is only decided by its ruling, or else by a checker's verdict on that request, and
-  // never by a failure.
-  claim before Registry.decide(_, index, verdict) {
+  // A request is only decided by its ruling, or else by a checker's verdict on that request or a
+  // denial of the one that it repeats, and never by a failure.
+  claim before Registry.decide(registry, index, verdict) {
     if (old @rulings).get(index) is some(ruling) {
       verdict == ruling
     } else {
-      last Checkers.wait returned replies and any reply in replies {
+      (last Checkers.wait returned replies and any reply in replies {
         reply.job.index == index and reply.outcome == :answered(verdict)
-      }
+      }) or (old self).repeats_denial(registry, index, verdict)
     }
   }
 
   // A verdict is saved before it decides anything. So it's safe before anything behind it is
   // checked, and a run whose save fails has decided nothing that isn't saved.
   claim before Registry.decide(_, index, verdict) {
-    last Journal.save(_, replies, is_ruled) returned _
-      and is_ruled == (old @rulings).has(index)
-      and any reply in replies {
-        reply.job.index == index and reply.outcome == :answered(verdict)
-      }
+    was_saved(index, verdict, (old @rulings).has(index))
   }
 
   // No checker is asked about a request that's saved or has a ruling.
@@ -287,6 +303,10 @@ fn Dispatcher.apply_rulings(edit self, edit journal: Journal) {
     not @is_ruling() and every job: Job { @awaits(job) == (old self).awaits(job) }
   }
 
+  claim before Registry.decide(_, index, verdict) {
+    (old @rulings).get(index) == verdict and was_saved(index, verdict, true)
+  }
+
   var replies = List<Reply>()
   due = copy @to_rule
   for at, index in due {
@@ -306,30 +326,82 @@ fn Dispatcher.apply_rulings(edit self, edit journal: Journal) {
     invariant @continues(old self) and @is_ruling_on(replies[at..])
     invariant every job: Job { @awaits(job) == (old self).awaits(job) }
 
-    @decide(reply.job, @rulings[reply.job.index])
+    @decide(reply.job, @rulings[reply.job.index], is_reused: proof_only(false))
   }
 }
 
 // Denies the repeats that are free to go and need no checker.
 fn Dispatcher.reuse_denials(edit self, edit journal: Journal) {
+  proved require @to_rule.is_empty() and not @is_ruling()
+  claim @continues(old self)
+  claim if succeeds {
+    not @is_ruling() and every job: Job { @awaits(job) == (old self).awaits(job) }
+  }
+
+  // It changes no roster, and nothing that it decides passes for a checker's answer.
+  claim identical(@registry.enrollment, old @registry.enrollment)
+  claim every index: Size {
+    if @verdicts.has(index) { (old @verdicts).has(index) or @reused.has(index) }
+  }
+
+  claim before Registry.decide(registry, index, verdict) {
+    not (old @rulings).has(index)
+      and (old self).repeats_denial(registry, index, verdict)
+      and was_saved(index, verdict, false)
+  }
+
   var replies = List<Reply>()
   for index in replace(edit @to_reuse, []) {
+    invariant @continues(old self) and @to_rule.is_empty() and not @is_ruling()
+    invariant @is_reusing(replies, old self)
+
     if @registry.schedule.stages[index] == :ready and @denial_for(index) is some(denial) {
       replies.push(Reply { job: @start_one(index), outcome: :answered(denial) })
     }
   }
 
   journal.save(replies, is_ruled: false)
-  for reply in replies {
+  for at, reply in replies {
+    invariant @continues(old self) and not @is_ruling() and @is_reusing(replies[at..], old self)
+
     :answered(denial) = reply.outcome else panic("each of these replies is a denial")
-    @decide(reply.job, denial)
+    prove @may_reuse(reply.job.index, denial) and @awaits(reply.job)
+    @reuse(reply.job, denial)
   }
+}
+
+fn Dispatcher.reuse(edit self, job: Job, denial: Decision) {
+  proved require @awaits(job) and @may_reuse(job.index, denial)
+  claim @continues(old self) and @is_ruling() == (old self).is_ruling()
+  claim identical(@registry.enrollment, old @registry.enrollment)
+  claim every other: Job {
+    @awaits(other) == ((old self).awaits(other) and other != job)
+  }
+
+  claim every index: Size {
+    (if @verdicts.has(index) { (old @verdicts).has(index) or @reused.has(index) })
+      and (if (old @reused).has(index) { @reused.has(index) })
+  }
+
+  claim every index: Size {
+    every verdict: Decision {
+      if (old self).may_reuse(index, verdict) { @may_reuse(index, verdict) }
+    }
+  }
+
+  claim before Registry.decide(registry, index, verdict) {
+    index == job.index and verdict == denial and (old self).repeats_denial(registry, index, verdict)
+  }
+
+  @decide(job, denial, is_reused: proof_only(true))
 }
 
 // Returns the denial to reuse for a repeat whose turn has come, if there is one. A denial only
 // holds for the facts that it was given on. Once they change, as when a seat opens, one at a time
 // might approve the repeat.
 fn Dispatcher.denial_for(self, index: Size) -> Decision? {
+  claim if result is some(denial) { @may_reuse(index, denial) }
+
   earlier = try @repeats.get(index)
   asked_then = try @denials.get(earlier)
 
@@ -429,18 +501,27 @@ fn Dispatcher.record(edit self, reply: Reply, retries: Int) -> Bool {
   match reply.outcome {
     :answered(verdict) => {
       @stop_timing(index)
-      @decide(reply.job, verdict)
+      @decide(reply.job, verdict, is_reused: proof_only(false))
       false
     }
     :failed(problem) => @count_failure(reply.job, problem, retries)
   }
 }
 
-fn Dispatcher.decide(edit self, job: Job, verdict: Decision) {
+fn Dispatcher.decide(edit self, job: Job, verdict: Decision, is_reused: ProofOnly<Bool>) {
   spec own = job.index
 
+  proved require @questions.get(own) == job.question
+  proved require if is_reused { @may_reuse(own, verdict) }
   proved require not @abandoned.has(own) and (@rulings.get(own) else verdict) == verdict
   claim @continues(old self)
+  claim if not verdict.is_approved { identical(@registry.enrollment, old @registry.enrollment) }
+  claim every index: Size {
+    @verdicts.has(index) == ((old @verdicts).has(index) or index == own)
+      and @reused.has(index) == ((old @reused).has(index) or (is_reused and index == own))
+  }
+
+  claim every index, fingerprint in old @denials { @denials.get(index) == fingerprint }
   claim @registry.schedule.stages[own] == :finished
     and every other, before in old @registry.schedule.stages {
       other == own or (@registry.schedule.stages[other] == :started) == (before == :started)
@@ -449,6 +530,7 @@ fn Dispatcher.decide(edit self, job: Job, verdict: Decision) {
   index = job.index
   @registry.decide(index, verdict)
   @verdicts = proof_only(@verdicts.with_entry(index, verdict))
+  @reused = proof_only(if is_reused { @reused.with_entry(index, @repeats[index]) } else { @reused })
   if not @repeats.is_empty() and not verdict.is_approved and not @rulings.has(index) {
     @denials[index] = saves.fingerprint(job.question)
   }
@@ -472,6 +554,15 @@ fn Dispatcher.decide(edit self, job: Job, verdict: Decision) {
   } by {
     prove (old self).has_same_checker(run)
     turns.sees_serial_facts(old @registry, @catalog, run, index)
+    if is_reused {
+      spec request = @registry.schedule.requests[@repeats[index]]
+      protocol.uses_only_own_lanes(
+        request,
+        @catalog,
+        old @registry.enrollment,
+        run.enrollments[index],
+      )
+    }
   }
 }
 
@@ -509,6 +600,15 @@ fn job_for(registry: Registry, catalog: Catalog, index: Size) -> Job {
   Job { index, id: request.id, question: protocol.question(request, catalog, registry.enrollment) }
 }
 
+// The journal's latest save succeeded, and had this verdict on this request.
+spec fn was_saved(index: Size, verdict: Decision, as_ruled: Bool) -> Bool {
+  last Journal.save(_, replies, is_ruled) returned _
+    and is_ruled == as_ruled
+    and any reply in replies {
+      reply.job.index == index and reply.outcome == :answered(verdict)
+    }
+}
+
 // The entry's verdict has decided its request, which would still get the question that was saved.
 spec fn Dispatcher.has_restored(self, index: Size, entry: Entry) -> Bool {
   @registry.schedule.requests.get(index)?.id == entry.id
@@ -521,6 +621,7 @@ spec fn Dispatcher.has_restored(self, index: Size, entry: Entry) -> Bool {
 // It has the same input, and no ruling has been dropped or changed.
 spec fn Dispatcher.builds_on(self, earlier: Dispatcher) -> Bool {
   identical(@catalog, earlier.catalog)
+    and identical(@repeats, earlier.repeats)
     and identical(@registry.start, earlier.registry.start)
     and @registry.schedule.requests == earlier.registry.schedule.requests
     and every index, ruling in earlier.rulings { @rulings.get(index) == ruling }
@@ -548,6 +649,45 @@ spec fn Dispatcher.is_ruling_on(self, replies: [Reply]) -> Bool {
     }
 }
 
+// The verdict is a denial, and it's how the request that this one repeats was decided, with no
+// ruling.
+spec fn Dispatcher.repeats_denial(
+  self,
+  registry: Registry,
+  index: Size,
+  verdict: Decision,
+) -> Bool {
+  @repeats.get(index) is some(earlier)
+    and not verdict.is_approved
+    and not @rulings.has(earlier)
+    and registry.decisions.get(earlier) == some(some(verdict))
+}
+
+// The verdict is a checker's denial of the request that this one repeats, and that request would
+// still get the question that it was denied on.
+spec fn Dispatcher.may_reuse(self, index: Size, verdict: Decision) -> Bool {
+  @repeats.get(index) is some(earlier)
+    and @verdicts.get(earlier) == verdict
+    and @registry.schedule.requests.get(earlier) is some(request)
+    and protocol.question(request, @catalog, @registry.enrollment) returns _
+    and @denials.get(earlier)
+      == saves.fingerprint(protocol.question(request, @catalog, @registry.enrollment))
+}
+
+// Since `earlier`, some denials have been reused, and the replies have those that are still to be.
+spec fn Dispatcher.is_reusing(self, replies: [Reply], earlier: Dispatcher) -> Bool {
+  identical(@registry.enrollment, earlier.registry.enrollment)
+    and (every index: Size {
+      if @verdicts.has(index) { earlier.verdicts.has(index) or @reused.has(index) }
+    })
+    and (every reply in replies {
+      reply.outcome is :answered(denial) and @may_reuse(reply.job.index, denial)
+    })
+    and every job: Job {
+      Int(@awaits(job)) == Int(earlier.awaits(job)) + replies_to(job, replies)
+    }
+}
+
 // The job has been handed to a checker, and its request has been neither decided nor given up on.
 spec fn Dispatcher.awaits(self, job: Job) -> Bool {
   @registry.schedule.stages.get(job.index) == :started
@@ -566,6 +706,7 @@ spec fn Dispatcher.is_in_step(self, pool: Checkers) -> Bool {
 pub spec fn Dispatcher.continues(self, earlier: Dispatcher) -> Bool {
   identical(@catalog, earlier.catalog)
     and identical(@rulings, earlier.rulings)
+    and identical(@repeats, earlier.repeats)
     and identical(@registry.start, earlier.registry.start)
     and @registry.schedule.requests == earlier.registry.schedule.requests
     and every index, decision in earlier.registry.decisions {
@@ -574,11 +715,14 @@ pub spec fn Dispatcher.continues(self, earlier: Dispatcher) -> Bool {
 }
 
 // The run handles the same input one request at a time, and wherever the two asked the same
-// question they got the same verdict. That's all that a repeatable checker has to do.
+// question they got the same verdict. That's all that a repeatable checker has to do. A reused
+// denial isn't taken for its answer. There it only has to pay no heed to ids.
 pub spec fn Dispatcher.has_same_checker(self, run: SerialRun) -> Bool {
   is_serial(run, @catalog, @registry.start, @registry.schedule.requests)
     and every index in 0..@registry.schedule.requests.size {
-      if @verdicts.has(index) and @questions.get(index) == run.questions.get(index) {
+      if @reused.get(index) is some(earlier) {
+        ignores_id(run, @catalog, @registry.schedule.requests, earlier, index)
+      } else if @verdicts.has(index) and @questions.get(index) == run.questions.get(index) {
         @verdicts.get(index) == run.verdicts.get(index)
       }
     }
@@ -586,7 +730,8 @@ pub spec fn Dispatcher.has_same_checker(self, run: SerialRun) -> Bool {
 
 spec fn Dispatcher.follows(self, run: SerialRun) -> Bool {
   agrees(@registry, run) and every index in 0..@registry.schedule.requests.size {
-    if @questions.has(index) { @questions.get(index) == run.questions.get(index) }
+    (if @questions.has(index) { @questions.get(index) == run.questions.get(index) })
+      and (if @verdicts.has(index) { @verdicts.get(index) == run.verdicts.get(index) })
   }
 }
 

@@ -5,6 +5,7 @@ import ./input { Catalog }
 import ./protocol
 import ./registry { Decision, Registry, results_from }
 import ./requests { Request }
+import ./saves { fingerprint }
 import ./serial { changes, enrolled_in_turn }
 
 // Each request's question and the checker's verdict on it. `enrollments` has the rosters before
@@ -99,6 +100,26 @@ pub spec fn agrees(registry: Registry, run: SerialRun) -> Bool {
         )
       }
     }
+}
+
+// The run's checker paid no heed to the ids of a request and its repeat. If the repeat's question
+// would be the earlier one but for its id, going by their fingerprints, it got the same verdict.
+pub spec fn ignores_id(
+  run: SerialRun,
+  catalog: Catalog,
+  requests: [Request],
+  earlier: Int,
+  later: Int,
+) -> Bool {
+  0 <= earlier < later < requests.size
+    and later < run.enrollments.size
+    and later < run.questions.size
+    and later < run.verdicts.size
+    and protocol.question(requests[earlier], catalog, run.enrollments[later]) returns _
+    and if fingerprint(protocol.question(requests[earlier], catalog, run.enrollments[later]))
+        == fingerprint(run.questions[earlier]) {
+          run.verdicts[later] == run.verdicts[earlier]
+        }
 }
 
 // A request that's being checked gets the serial run's question, byte for byte.
