@@ -35,7 +35,8 @@
 - A request that can't be carried out still goes to the checker, and is denied whatever that says.
 - A ruling is applied as soon as its request's turn comes, even if every checker is busy. A ruled
   request that's queued behind a check counts as waiting, like any other.
-- So is a reused denial, and its request counts as waiting in the same way.
+- So is a reused denial, and its request counts as waiting in the same way. With a journal, each
+  denial in a chain of repeats is synced in turn, and no check starts or ends until they're done.
 - A denial is still reused if its facts have changed and then changed back. Only the latest earlier
   request is looked at, even if one before that was denied on the same facts.
 - A checker's own denial of the impossible is reused, like any other.

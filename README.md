@@ -13,6 +13,7 @@ the rest, those that unblock the longest chains go first. It runs on Linux.
 | `-r`, `--requests FILE` | The requests, in arrival order |
 | `--journal FILE` | Where to save each decision as it's made, and to resume from |
 | `--rulings FILE` | Verdicts to use in place of the checker's |
+| `--reuse-denials` | Deny a repeat of a denied request without a checker, if its facts are the same. Only for a checker that's repeatable and pays no heed to a request's id |
 | `-j`, `--checkers N` | How many checkers to run at once, 4 by default |
 | `--retries N` | How many more tries a request gets if its checker fails, 2 by default |
 | `--timeout DURATION` | How long one try may take, as in `30s`, including a new checker's start-up but not the dispatcher's own delays. There's no limit by default |
@@ -94,6 +95,20 @@ request stays undecided. Approving the impossible is still a denial. Rulings als
 journal. With one, a ruling that has decided its request is saved, and may then stay in the file or
 be left out. Any other ruling on a saved request is refused.
 
+## Sparing the checker repeats
+A request repeats the latest earlier one that has the same student, the same `add` and the same
+`drop`. With `--reuse-denials`, a repeat of a request that the checker denied is denied in its turn,
+with the same reason, and no checker is asked. **Only use it with a checker that's repeatable and
+pays no heed to a request's id.** The report then has the same decisions and rosters as without it.
+
+- The repeat's question has to be the same but for its id. If a seat has opened, or its classes'
+  rosters or the student's classes differ in any other way, it goes to a checker.
+- A reused denial counts as the checker's own, and so does a checker's denial in the journal.
+- An approval is never reused, even of the impossible, and nor is a ruling. A ruling on the repeat
+  itself decides it.
+- A reused denial causes no waiting, and has no mark in the report. It's saved like any decision, and
+  stays in later runs with or without the option.
+
 ## Going on with a new journal
 Raising a class's seats changes the questions of its saved requests, so it's refused. To make such an
 edit for just the requests that are left:
@@ -116,10 +131,10 @@ edit for just the requests that are left:
 
 ## What's proved and what's tested
 These are proved for any requests, any order of replies and any failures of checkers.
-- **The queue.** A request isn't handed out, ruled on or restored from the journal until every earlier
-  one that shares its student or a class has been decided. The dispatcher never waits for checkers
-  while a request is free to go and either has a ruling or the pool says that it has room. Counting
-  that room is only tested.
+- **The queue.** A request isn't handed out, ruled on, denied as a repeat or restored from the journal
+  until every earlier one that shares its student or a class has been decided. The dispatcher never
+  waits for checkers while a request is free to go and either has a ruling or the pool says that it
+  has room. Counting that room is only tested.
 - **The order.** Of the requests that are free to go to a checker, the one at the head of the longest
   chain is handed out, and between equals the earliest. A chain is a series of requests in arrival
   order, each sharing a student or a class with the one before.
@@ -127,12 +142,18 @@ These are proved for any requests, any order of replies and any failures of chec
   byte for byte the one that it would get if the requests were handled one at a time, and every
   decision is the one that would be made then. Once all are decided, the rosters match too. That a
   question has the right facts in it is only tested, and so is the reason given for denying the
-  impossible. Rulings and saved verdicts count here as the checker's answers.
+  impossible. Rulings and saved verdicts count here as the checker's answers. A denial that this run
+  reuses doesn't. The rule holds for it if the checker also pays no heed to ids, taking questions with
+  the same SHA-256 hash to be the same.
+- **Repeats.** What's reused is always a denial, with the reason that was given to the request that's
+  repeated. That request wasn't approved or ruled on, and would still get a question with the same
+  hash. Reusing changes no roster. That every repeat that can be spared is, without waiting for a
+  checker or causing waiting, is only tested. So is passing the option on from the command line.
 - **Rulings.** A request with a ruling is decided by no other verdict, and no checker is asked about
   it. Its entry for the report is marked as ruled exactly when it has been decided.
-- **Saving.** A checker's verdict or a ruling decides nothing until the journal's `save` has been
-  given it and has succeeded, which means that it has written and then synced the file. That the
-  right bytes are written, and read back after a crash, is only tested.
+- **Saving.** A checker's verdict, a ruling or a reused denial decides nothing until the journal's
+  `save` has been given it and has succeeded, which means that it has written and then synced the
+  file. That the right bytes are written, and read back after a crash, is only tested.
 - **Resuming.** If a run isn't refused, each verdict that was read from the journal has decided the
   request with its id, whose question still has the saved SHA-256 hash, and no checker is asked
   about it. Resuming decides nothing else. That a run is refused only when it should be, and which
@@ -141,9 +162,9 @@ These are proved for any requests, any order of replies and any failures of chec
   the checker answers. An approved swap changes both classes and nothing else, and a denied request
   changes nothing. A request is approved exactly if its verdict approves it and it can be carried out.
 - **Failures.** A checker's failure decides nothing, changes no roster and lets no request go. A
-  request that's neither saved nor ruled on is only decided by a verdict that was read from a line
-  with its id, and no two requests share an id. A decision is never changed. Noticing a failure, and
-  cutting each checker's output into lines, are only tested.
+  request that's neither saved nor ruled on is only decided by a reused denial or by a verdict that
+  was read from a line with its id, and no two requests share an id. A decision is never changed.
+  Noticing a failure, and cutting each checker's output into lines, are only tested.
 - **No request is lost.** If a run ends without a signal, a failed save or a checker that can't
   start, each request has been decided, has been given up on, or is behind an undecided one. That a
   run ends is only tested, and so is the number of tries.
