@@ -133,38 +133,39 @@ edit for just the requests that are left:
 These are proved for any requests, any order of replies and any failures of checkers.
 - **The queue.** A request isn't handed out, ruled on, denied as a repeat or restored from the journal
   until every earlier one that shares its student or a class has been decided. The dispatcher never
-  waits for checkers while a request is free to go and either has a ruling or the pool says that it
-  has room. Counting that room is only tested.
+  waits for answers while a request that's free to go has a ruling, or could have a checker. Counting
+  the free checkers is only tested. How soon a free request goes isn't proved, and a long chain of
+  rulings or reused denials does delay unrelated ones.
 - **The order.** Of the requests that are free to go to a checker, the one at the head of the longest
   chain is handed out, and between equals the earliest. A chain is a series of requests in arrival
   order, each sharing a student or a class with the one before.
 - **One at a time.** If the checker gives the same answer to the same question, then every question is
   byte for byte the one that it would get if the requests were handled one at a time, and every
-  decision is the one that would be made then. Once all are decided, the rosters match too. That a
-  question has the right facts in it is only tested, and so is the reason given for denying the
-  impossible. Rulings and saved verdicts count here as the checker's answers. A denial that this run
-  reuses doesn't. The rule holds for it if the checker also pays no heed to ids, taking questions with
-  the same SHA-256 hash to be the same.
-- **Repeats.** What's reused is always a denial, with the reason that was given to the request that's
-  repeated. That request wasn't approved or ruled on, and would still get a question with the same
-  hash. Reusing changes no roster. That every repeat that can be spared is, without waiting for a
-  checker or causing waiting, is only tested. So is passing the option on from the command line.
+  decision is the one that would be made then. Once all are decided, the rosters match too. Rulings
+  and saved verdicts are taken as given. With `--reuse-denials`, the checker must also pay no heed to
+  ids. That a question has the right facts in it is only tested, and so is the reason given for
+  denying the impossible.
+- **Repeats.** Only a denial is reused, never an approval or a ruling, and only if the repeat's
+  question is the same but for its id. The repeat gets the same reason, and changes no roster. It's
+  only tested that every such repeat is spared, needs no free checker and isn't counted as causing
+  waiting.
 - **Rulings.** A request with a ruling is decided by no other verdict, and no checker is asked about
   it. Its entry for the report is marked as ruled exactly when it has been decided.
-- **Saving.** A checker's verdict, a ruling or a reused denial decides nothing until the journal's
-  `save` has been given it and has succeeded, which means that it has written and then synced the
-  file. That the right bytes are written, and read back after a crash, is only tested.
-- **Resuming.** If a run isn't refused, each verdict that was read from the journal has decided the
-  request with its id, whose question still has the saved SHA-256 hash, and no checker is asked
-  about it. Resuming decides nothing else. That a run is refused only when it should be, and which
-  request is named, are only tested. So is a whole series of runs.
+- **Saving.** With a journal, a checker's verdict, a ruling or a reused denial decides nothing until
+  its save has succeeded. A save to an open journal only succeeds once the file has been written and
+  synced. It's only tested that the journal is opened and stays open, and that the right bytes are
+  written and read back after a crash.
+- **Resuming.** If restoring the saved verdicts succeeds, each has decided the request with its id,
+  that request's question is unchanged, and no checker is asked about it. Restoring decides nothing
+  else. It's only tested that a run restores all that its journal holds, that it's refused just when
+  it should be, and which request is named. So is a whole series of runs.
 - **The rosters** are always those from carrying out the approved requests in arrival order, whatever
   the checker answers. An approved swap changes both classes and nothing else, and a denied request
   changes nothing. A request is approved exactly if its verdict approves it and it can be carried out.
 - **Failures.** A checker's failure decides nothing, changes no roster and lets no request go. A
   request that's neither saved nor ruled on is only decided by a reused denial or by a verdict that
-  was read from a line with its id, and no two requests share an id. A decision is never changed.
-  Noticing a failure, and cutting each checker's output into lines, are only tested.
+  was read from a line with its id, and no two requests share an id. A decision is never changed
+  during a run. Noticing a failure, and cutting each checker's output into lines, are only tested.
 - **No request is lost.** If a run ends without a signal, a failed save or a checker that can't
   start, each request has been decided, has been given up on, or is behind an undecided one. That a
   run ends is only tested, and so is the number of tries.
@@ -172,10 +173,11 @@ These are proved for any requests, any order of replies and any failures of chec
   reason. Exit code 0 is never chosen for a run that leaves a request undecided. Putting the report
   together, printing it and exiting with the chosen code are only tested.
 
-The proofs start from the input as it was read. They take it that writing a question doesn't panic,
-as it would for an unknown student or class. Refusing those is only tested, like the rest of reading
-the input and the rulings. That no more than `--checkers` run at once is checked whenever one is
-started. That a good answer is never taken for a failure is only tested.
+The proofs start from the options and the input as they were handed to the dispatcher. Reading those
+and passing them on are only tested, as is refusing an unknown student or class. Two questions count
+as the same if their SHA-256 hashes are. That no more than `--checkers` run at once is checked
+whenever one is started. It's only tested that the dispatcher itself doesn't crash, and that a good
+answer is never taken for a failure.
 
 Also only tested: the processes, timeouts, the limit on a line, closed pipes, signals, the
 bottlenecks, the journal's lock and telling its kinds of damage apart. The tests compare whole runs
