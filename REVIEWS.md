@@ -63,3 +63,56 @@ README.md or NOTES.md names each of these gaps, and each was tried.
 - Checkers that flood, answer twice, echo, stop themselves, close a pipe or leave a child behind.
   Runs under nohup, with SIGCHLD ignored, and with standard output or error closed or full.
 - 200,000 requests from 50,000 students for 3,000 classes: 3.5 s, 10 s with a journal, 2 s to resume.
+
+## 2027-01-07, at 2580ac0
+A second review of the same code, which looked where the first didn't. It found one more bug, a small
+one, and no wrong decision or lost save. The three above weren't tried again.
+
+### Bug
+1. **A checker that's stopped before it has read a large question gets SIGKILL at once, with no
+   SIGTERM.** This checker.sh holds a lock, which it frees on SIGTERM. Only its first start hangs.
+
+       mkdir lock || exit 1
+       trap 'rmdir lock; exit' TERM
+       if mkdir first; then sleep 60 & wait; fi
+       read -r line; echo '{"id":"r1","approved":true}'; rmdir lock
+
+   In an otherwise empty folder, ask it about a class with 70,000 bytes of facts:
+
+       python3 -c 'print("{\"students\":{\"s\":0},\"classes\":{\"c\":\"%s\"}}" % ("x" * 70000))' > u
+       echo '{"id":"r1","student":"s","add":"c"}' > r
+       lanes -u u -r r --timeout 1s sh checker.sh
+
+   - Right: r1 is approved on its second try, as it is with 60,000 bytes. NOTES.md says that a
+     checker "that's stopped gets SIGTERM, and SIGKILL 2 seconds later".
+   - Seen: the trap never runs, so the lock stays, both retries fail and r1 is undecided, with exit
+     code 1. A roster of 9,000 short names does the same. The lock also stays if the checker is
+     stopped by a SIGTERM to lanes, and not by the timeout.
+
+### For the owner to decide
+- **Should an option that's given twice be refused?** The last one counts, as in many tools, but here
+  a file is dropped with no warning and exit code 0. With `--rulings mon --rulings tue`, where mon
+  denies the example's r2, the checker approved r2 and cy got di's seat. The journal saved that, so
+  the ruling was refused from then on. With the example's first two requests in a and the rest in b,
+  `-r a -r b` left r1 and r2 out of the report and gave ann's seat in calculus to bo.
+- **May a timeout come ten times late?** NOTES.md says just that it "comes later" when the dispatcher
+  is very busy. Beside 30,000 quick checks for two classes of 5,000, `--timeout 1s` stopped a silent
+  checker after 6.4 s, and after 11.5 s with a journal, when the rest were nearly done.
+- **Should a checker be able to use the terminal?** One that asks for a password there fails every
+  try with "needed the terminal". After `stty tostop`, so does one that only writes a line to
+  standard error. Nothing is decided wrongly, but neither README.md nor NOTES.md mentions it.
+
+### Also tried, and right
+- "Going on with a new journal", followed for 250 random batches with odd names, byte order marks,
+  CR LF, rulings, repeats and crashes. The two parts always added up to one whole run.
+- 20,000 randomly damaged inputs: no panic, and nothing malformed was accepted. 5,000 random facts,
+  with odd spacing, escapes and numbers, reached the checker exactly, but for the spacing.
+- 23 odd answers, such as a repeated key, `"approved":"false"` and Latin-1, and answers of 1 MB from
+  checkers that exit at once. Ids with a line break or an escape code are quoted in the log.
+- The checker's arguments, environment and signal mask, and paths that aren't UTF-8. Checkers that
+  ignore SIGTERM, signal their own group or their parent, or make standard error non-blocking.
+- Closed standard streams with a journal, Ctrl-C at a real terminal, SIGTERM with the log unread, the
+  program's file replaced in a run, and 60 resumes straight after SIGKILL, which left no checker behind.
+- A journal that's touched, linked, copied, deleted or written over in a run, or whose folder is moved.
+- 18,000 failed checkers with only 64 open files, and `-j 6000`. A million rulings in one save take
+  4 s and 1.3 GB, and 3 s to resume.
