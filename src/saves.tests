@@ -1,3 +1,5 @@
+const stamp_size = "#1\t01234567\t01234567\n".size
+
 fn entry(id: Str, reason: Str = "") -> Entry {
   verdict = Decision { is_approved: reason.is_empty(), reason }
   Entry { id, fingerprint: fingerprint(id), verdict, is_ruled: id == "b" }
@@ -22,8 +24,12 @@ fn contents_of(saves: [List<Entry>]) -> Contents {
   }
 }
 
+fn spliced(bytes: [u8], from: Int, count: Int, new: [u8]) -> List<u8> {
+  concat([bytes[..from], new, bytes[from + count..]])
+}
+
 fn overwritten(bytes: [u8], from: Int, count: Int, byte: u8) -> List<u8> {
-  concat([bytes[..from], List.filled(count, byte), bytes[from + count..]])
+  spliced(bytes, from, count, List.filled(count, byte))
 }
 
 test "what's saved reads back" (saves: List<List<Entry>>) {
@@ -41,7 +47,7 @@ test "a journal that's cut anywhere keeps its whole saves, even if zeros follow"
   }
 }
 
-test "damage is discarded if it's all in the last save, and otherwise refused" {
+test "damage is discarded if it's zeros in the last save, and otherwise refused" {
   byte: u8 = each(0, '\n', '#', '7', 0xff)
   width = each(1, 2, 40)
   saves = batches()
@@ -50,7 +56,7 @@ test "damage is discarded if it's all in the last save, and otherwise refused" {
   for from in 0..=whole.size - width {
     damaged = overwritten(whole, from, width, byte)
     if damaged == whole { continue }
-    if damaged.starts_with(whole[..earlier.intact_size]) {
+    if byte == 0 and damaged.starts_with(whole[..earlier.intact_size]) {
       expect read(damaged) == earlier
     } else {
       expect read(damaged) fails _
@@ -63,6 +69,97 @@ test "earlier damage is refused even if the last save is torn too" {
   whole = journal_of(saves)
   for from in journal_of(saves[..1]).size..journal_of(saves[..2]).size {
     expect read(overwritten(whole[..whole.size - 50], from, 1, 0)) fails :damaged(2)
+  }
+}
+
+// A crash may lose the end of a save, and zero some stretches of the rest.
+data Crash { lost: u16, holes: List<(u16, u8)> }
+
+fn Crash.tear(self, save: [u8]) -> List<u8> {
+  var torn = copy save[..save.size - Int(@lost) % save.size]
+  for (place, width) in @holes {
+    from = Int(place) % torn.size
+    torn = overwritten(torn, from, min(Int(width), torn.size - from), 0)
+  }
+
+  torn
+}
+
+test "whatever a crash leaves of a save is discarded, and nothing else is" (
+  saves: List<List<Entry>>,
+  last: List<Entry>,
+  crash: Crash,
+) {
+  whole = encode(saves.size + 1, last)
+  torn = crash.tear(whole)
+  kept = if torn == whole { saves + [last] } else { saves }
+  expect read(journal_of(saves) + torn) == contents_of(kept)
+}
+
+type Typed = u8 where it != 0
+
+// What an editor or a filter might do to a line, which includes its line ending.
+type Edit = drop | double | remove(u8) | insert(u8, Typed) | overwrite(u8, Typed) | append(Typed)
+
+fn Edit.apply(self, line: [u8]) -> List<u8> {
+  match self {
+    :drop => []
+    :double => concat([line, line])
+    :remove(place) => spliced(line, Int(place) % line.size, 1, [])
+    :insert(place, byte) => spliced(line, Int(place) % line.size, 0, [byte])
+    :overwrite(place, byte) => spliced(line, Int(place) % line.size, 1, [byte])
+    :append(byte) => spliced(line, line.size - 1, 0, [byte])
+  }
+}
+
+// Each bit chooses one of the nine lines after the header.
+type Lines = u16 where it < 512
+
+test "any edit to any lines is refused, even if a crash then tears another save" (
+  change: Edit,
+  chosen: Lines,
+  crash: Crash?,
+) {
+  whole = journal_of(batches())
+  var edited = copy header.bytes
+  for at, text in whole[header.size..whole.size - 1].split('\n').list() {
+    line = concat([text, "\n"])
+    edited.append(if ((chosen >> at) & 1) == 1 { change.apply(line) } else { line })
+  }
+
+  if whole.starts_with(edited) { return }  // That's just a journal whose end was cut off.
+  if crash is some(later) { edited.append(later.tear(encode(4, [entry("e")]))) }
+  expect read(edited) fails :damaged(_)
+}
+
+test "a changed byte in the last save is refused even if its closing stamp is torn" {
+  whole = journal_of(batches()[..2])
+  line_end = whole.size - stamp_size - 1
+  size = each(line_end..whole.size)
+  torn = concat([whole[..size], List.filled(each(0, 600), u8(0))])
+  for at in journal_of(batches()[..1]).size..line_end {
+    // A line that has lost a quote and its ending looks like one that was cut inside a string.
+    if size == line_end and torn[at] == '"' { continue }
+    byte: u8 = if torn[at] == '7' { '8' } else { '7' }
+    expect read(overwritten(torn, at, 1, byte)) fails :damaged(2)
+  }
+}
+
+test "a save with a zero in it is refused if anything follows it, even a zero" {
+  whole = journal_of(batches())
+  next: u8 = each('#', 0)
+  for at in journal_of(batches()[..2]).size..whole.size - 1 {
+    expect read(overwritten(whole, at, 1, 0) + [next]) fails :damaged(3)
+  }
+}
+
+test "zeros that run from one save into the last are refused, if its closing stamp is left" {
+  whole = journal_of(batches())
+  boundary = journal_of(batches()[..2]).size
+  for from in header.size..boundary by 7 {
+    for to in boundary..=whole.size - stamp_size {
+      expect read(overwritten(whole, from, to - from, 0)) fails :damaged(_)
+    }
   }
 }
 
