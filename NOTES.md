@@ -20,7 +20,8 @@
    those that are free to go to a checker, the one at the head of the longest chain goes first.
 5. No request is lost or decided twice, and a checker's failure is never taken for a decision.
 6. A checker that breaks down costs its request a try, and doesn't cost the run its report.
-7. A saved decision is never lost, changed or asked about again, wherever a run is killed.
+7. A saved decision is never lost, changed or asked about again, wherever a run is killed. None is
+   discarded unless a crash could explain the damage.
 8. With a journal, a decision is safe from a power cut before anything held behind it is checked,
    and before it's reported.
 9. A refusal exits with 2 before a checker starts, prints no report and leaves an existing journal
@@ -49,8 +50,9 @@
   not a refusal. The run exits with 3, and reports what the journal holds.
 - Verdicts that arrive together are one save. So are rulings whose turns come together, and so are
   such reused denials.
-- Damage to a journal is taken for its last save's unless some trace of another save follows it. So
-  a journal that has lost its end looks like an older one.
+- Even a blank line at a journal's end is refused, and so is a save with zeros inside it if more zeros
+  follow its end. An edit within a line that a crash has also torn may go unnoticed, and is then
+  discarded with that save.
 - A journal that's moved, replaced or added to during a run makes the next save fail.
 - A new journal's name is synced too, unless it's made through a link or in an unreadable folder.
 - Blank lines among the requests are skipped, and a null `add` or `drop` counts as left out.

@@ -79,9 +79,13 @@ to append late requests or mend a student's facts, so long as every saved decisi
 - the question that it would get in its turn is unchanged.
 
 Otherwise the run is refused, and names a missing request or else the earliest that doesn't stand.
-A damaged last save, as a crash leaves, is discarded with a warning, and its requests are handled
-again. Earlier damage is refused, and so is a journal that another run is using. If a save fails, the
-run stops checking, reports only the saved decisions and exits with 3.
+A journal that another run is using is refused too. If a save fails, the run stops checking, reports
+only the saved decisions and exits with 3.
+
+Only what a crash leaves is discarded: a last save that's cut short or has zero bytes in it, with no
+trace of another after it. There's a warning, and its requests are handled again. Other damage is
+refused, even in the last save, so don't let an editor change a journal's tabs or line endings.
+**A journal whose end was cut off or zeroed looks like an older one, however many saves it lost.**
 
 ## Ruling by hand
 Each line of the rulings has the form of a checker's answer, with no other fields. To deny a request
