@@ -418,6 +418,41 @@ test "bad input is refused before any checker starts" with scenarios, Lab = LabS
   })
 }
 
+test "an option that's given twice is refused by name, in any spelling"
+    with scenarios, Lab = LabState {} {
+  // `lanes` has already given -u and -r.
+  (options, name): (Str, Str) = each(
+    ("-u u", "-u"),
+    ("--university u", "--university"),
+    ("-rr", "-r"),
+    ("--requests late", "--requests"),
+    ("--journal j --journal j", "--journal"),
+    ("--journal j --rulings mon --rulings=tue", "--rulings"),
+    ("--checkers 4 -j4", "-j"),
+    ("-j 1 --checkers 2", "--checkers"),
+    ("--retries 2 --retries 2", "--retries"),
+    ("--timeout 5s --timeout 6s", "--timeout"),
+    ("--max-answer 99 --max-answer 99", "--max-answer"),
+    ("--top 0 --top 1", "--top"),
+  )
+  with_requests(last_seat, () => {
+    for file in ["late", "mon", "tue"] { write_file(file, "") }
+    result = lanes(options)
+    expect result.exit_code == 2 and result.stdout.is_empty()
+    expect result.stderr.contains("lanes: {name} was given twice")
+    expect Exec.calls.is_empty() and read_file_bytes("j") is none
+  })
+}
+
+test "the checker's own arguments may repeat" with scenarios, Lab = LabState {} {
+  with_requests(last_seat, () => {
+    write_file("mon", `{"id":"1","approved":false}`)
+    result = run_command("-u u -r r --rulings mon checker --rulings a --rulings b")
+    expect report_of(result).outcomes() == "approved, denied, approved, approved"
+    expect Exec.calls[0].join(" ") == "checker --rulings a --rulings b"
+  })
+}
+
 test "whatever fails on the machine, nobody jumps the queue" with scenarios, Lab = LabState {} {
   Lab.plan("1", :crashes)
   with_requests(last_seat, () => {
