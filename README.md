@@ -20,6 +20,8 @@ the rest, those that unblock the longest chains go first. It runs on Linux.
 | `--max-answer BYTES` | How long a checker's line may be, with its line ending. It's 1048576 (1 MiB) by default |
 | `--top N` | How many classes to list as bottlenecks, 10 by default. With 0, reports can be compared |
 
+An option that's given twice is refused. The checker's own arguments may repeat.
+
 It exits with 0 if every request was decided, 1 if some weren't, 2 for a bad option, input or
 journal, and 3 if a save failed or the report couldn't be written. With 2, no checker has started,
 there's no report, and an existing journal is unchanged.

@@ -169,7 +169,7 @@ fn refuse(problem: BadInput) -> u8 {
 }
 
 fn main() -> u8 {
-  options = cli.read<Options>("lanes") catch e { return cli.report(e) }
+  options = cli.read<Options>("lanes", reject_repeats: true) catch e { return cli.report(e) }
   var run = load(options) catch e { return refuse(e) }
   var opened = resume(edit run, options) catch e { return refuse(e) }
 

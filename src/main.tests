@@ -422,13 +422,13 @@ test "an option that's given twice is refused by name, in any spelling"
     with scenarios, Lab = LabState {} {
   // `lanes` has already given -u and -r.
   (options, name): (Str, Str) = each(
-    ("-u u", "-u"),
+    ("-u u", "--university"),
     ("--university u", "--university"),
-    ("-rr", "-r"),
+    ("-rr", "--requests"),
     ("--requests late", "--requests"),
     ("--journal j --journal j", "--journal"),
     ("--journal j --rulings mon --rulings=tue", "--rulings"),
-    ("--checkers 4 -j4", "-j"),
+    ("--checkers 4 -j4", "--checkers"),
     ("-j 1 --checkers 2", "--checkers"),
     ("--retries 2 --retries 2", "--retries"),
     ("--timeout 5s --timeout 6s", "--timeout"),
