@@ -1030,3 +1030,61 @@ test "whatever fails on the machine, a reused denial that was reported or built 
     expect not asked_since(seen).any(id => safe.has(id))
   })
 }
+
+const chain_size = 400
+
+// A chain of repeats. The first so many have rulings, and the rest reuse one denial.
+table Chain | ruled_count: Int {
+  ruled     | chain_size
+  reused    | 0
+  mixed     | 20
+}
+
+type Unrelated = List<(Bool, Try)> where 1 <= it.size <= 3
+type Pause = Int where 0 <= it <= 20
+
+// Only saves take time on the simulated machine, so this has a journal. test/long_chains.py also
+// goes without.
+test "no chain that needs no checker holds up another, an unrelated request or a signal" (
+  chains: (Chain, Chain),
+  unrelated: Unrelated,
+  size: PoolSize,
+  pause: Pause,
+) with scenarios, Lab = LabState {} {
+  set_time_limit(120s)
+  sim.set_max_delay(0ms)
+
+  // Ann and bo fill art and bio, so every request in these chains is denied.
+  var samples = full_art + [:add(:ann, :bio), :add(:bo, :bio)]
+  var rulings = Map<Text, Bool>(), chain_starts = List<Int>()
+  repeated: List<(Chain, Sample)> = [(chains.0, :add(:cy, :art)), (chains.1, :add(:bo, :bio))]
+  for (chain, sample) in repeated {
+    chain_starts.push(samples.size)
+    for step in 0..chain_size {
+      if step < chain.ruled_count { rulings["{samples.size}"] = false }
+      samples.push(sample)
+    }
+  }
+
+  for index in 0..samples.size { Lab.plan("{index}", :sleeps(1ms)) }
+  for (is_add, attempt) in unrelated {
+    for quirk in [attempt.quirk, :sleeps(1ms * pause)] { Lab.plan("{samples.size}", quirk) }
+    samples.push(if is_add { :add(:di, :chem) } else { :drop(:di, :chem) })
+  }
+
+  with_requests(samples, () => {
+    write_rulings(rulings)
+    options = "-j {size} --timeout 25ms --journal j --rulings rulings --reuse-denials"
+    process = start_command("-u u -r r {options} checker")
+    scenarios.wait(600ms)
+    process.signal(:term)
+    expect process.wait_for_exit(100ms) == 143
+
+    is_decided = report_of(CommandResult { stdout: process.stdout() }).decisions
+      .map(entry => entry.outcome != "undecided")
+    expect not is_decided.last_items(unrelated.size).has(false)
+    for start in chain_starts {
+      expect is_decided[start + 100] and not is_decided[start + chain_size - 1]
+    }
+  })
+}
