@@ -16,7 +16,7 @@
    requests after any series of stopped and resumed runs, and with `--reuse-denials` if the checker
    also pays no heed to ids.
 3. A swap changes both classes or neither, and only an approved request changes anything.
-4. A request is held back only by an earlier undecided one that shares its student or a class. Of
+4. A request waits only for a free checker, or for earlier ones that share its student or a class. Of
    those that are free to go to a checker, the one at the head of the longest chain goes first.
 5. No request is lost or decided twice, and a checker's failure is never taken for a decision.
 6. A checker that breaks down costs its request a try, and doesn't cost the run its report.
@@ -36,8 +36,9 @@
 - A request that can't be carried out still goes to the checker, and is denied whatever that says.
 - A ruling is applied as soon as its request's turn comes, even if every checker is busy. A ruled
   request that's queued behind a check counts as waiting, like any other.
-- So is a reused denial, and its request counts as waiting in the same way. With a journal, each
-  denial in a chain of repeats is synced in turn, and no check starts or ends until they're done.
+- So is a reused denial, and its request counts as waiting in the same way.
+- Checks start and end, and signals are heeded, during a chain of rulings or reused denials. A free
+  checker is first kept for 10 ms, in case the chain ends and frees a request that should go first.
 - A denial is still reused if its facts have changed and then changed back. Only the latest earlier
   request is looked at, even if one before that was denied on the same facts.
 - A checker's own denial of the impossible is reused, like any other.
@@ -66,7 +67,8 @@
   its question because it has closed its input. One that closes its input later may still answer.
 - A try is only timed while the dispatcher waits for its checkers, and not while it starts others,
   saves, is suspended or is stuck writing to its log. So the timeout comes later when it's very
-  busy, and otherwise up to a tenth late, or a second if that's less.
+  busy, and otherwise up to a tenth late, or a second if that's less. During a chain of rulings or
+  reused denials, up to 1 ms counts for each time that it looks for answers.
 - An answer doesn't count once its checker is being stopped, as after the timeout.
 - At the end, a checker has 2 seconds to exit after its input closes. One that's stopped gets SIGTERM,
   and SIGKILL 2 seconds later.

@@ -140,8 +140,8 @@ These are proved for any requests, any order of replies and any failures of chec
 - **The queue.** A request isn't handed out, ruled on, denied as a repeat or restored from the journal
   until every earlier one that shares its student or a class has been decided. The dispatcher never
   waits for answers while a request that's free to go has a ruling, or could have a checker. Counting
-  the free checkers is only tested. How soon a free request goes isn't proved, and a long chain of
-  rulings or reused denials does delay unrelated ones.
+  the free checkers is only tested. So is how soon a free request goes, and that a long chain of
+  rulings or reused denials holds up no unrelated request, answer or signal.
 - **The order.** Of the requests that are free to go to a checker, the one at the head of the longest
   chain is handed out, and between equals the earliest. A chain is a series of requests in arrival
   order, each sharing a student or a class with the one before.

@@ -14,6 +14,11 @@ const grace = 2s
 // How often the pipes are looked at, since `Children` has no event for the end of one.
 const inspection_interval = 1s
 
+// While the dispatcher has work of its own, the checkers are served at most this often. The time in
+// between counts toward their timeouts, as far as `max_poll_charge`.
+const poll_interval = 200us
+const max_poll_charge = 1ms
+
 pub type Count = Int where it >= 1
 
 pub data Options {
@@ -51,9 +56,10 @@ pub type Checkers {
   checkers: Map<Int, Checker> = Map(),
   next_key: Int = 0,
   next_inspection: MonotonicTime,
-  // The time spent waiting for the checkers, which is the clock for timeouts. At any other time no
+  // The time spent listening to the checkers, which is the clock for timeouts. At any other time no
   // question is written and no answer is read, so a delay then isn't a checker's fault.
   listened: Duration = 0s,
+  last_listen: MonotonicTime,
 }
   claim every key, _ in @checkers { key < @next_key }
 
@@ -69,6 +75,7 @@ pub fn Checkers.new(options: Options) -> Checkers {
     options,
     processes: Children<Int>.new(system.no_limit),  // A question may be any size.
     next_inspection: Clock.monotonic() + inspection_interval,
+    last_listen: Clock.monotonic(),
   }
 }
 
@@ -110,14 +117,20 @@ pub fn Checkers.ask_again(edit self, take job: Job) {
 }
 
 // Waits until something may have happened, or the task is canceled, and returns any replies.
-pub fn Checkers.wait(edit self) -> List<Reply> {
+// Unless it `may_block`, it only takes what's there already.
+pub fn Checkers.wait(edit self, may_block: Bool = true) -> List<Reply> {
   // No job is lost or answered twice, and no reply is for a job that wasn't given.
   claim every job: Job { @owes(job) + replies_to(job, result) == (old self).owes(job) }
 
   // A failure is never passed off as a verdict.
   claim every reply in result { is_genuine(reply) }
 
-  @listen()
+  claim if not may_block { Checkers.listen never called }
+
+  if not may_block and Clock.monotonic() - @last_listen < poll_interval { return [] }
+  if may_block { @listen() } else { @poll() }
+  @last_listen = Clock.monotonic()
+
   var replies = List<Reply>()
   while @processes.next() is some(event) {
     // A job leaves the checkers only as its reply joins the list.
@@ -147,6 +160,13 @@ fn Checkers.listen(edit self) {
 
   // If it took longer than its limit, this process wasn't running, as after Ctrl-Z.
   @listened += min(Clock.monotonic() - before, limit)
+}
+
+// Writes and reads what it can without waiting.
+fn Checkers.poll(edit self) {
+  _ = tasks.yield_now()  // This lets the runtime notice a signal, or a pipe that's ready.
+  tasks.limit_waits(0s, () => @processes.wait())
+  @listened += min(Clock.monotonic() - @last_listen, max_poll_charge)
 }
 
 pub spec fn replies_to(job: Job, replies: [Reply]) -> Int {

@@ -13,6 +13,10 @@ import ./requests { Request, positions_by_id }
 import ./saves { Entry }
 import ./turns { SerialRun, agrees, ignores_id, is_serial, same_rosters }
 
+// How long a chain that needs no checker goes on before the checkers are served alongside it. Most
+// have ended by then, so the request behind one doesn't lose a free checker to a shorter chain.
+const head_start = 10ms
+
 pub type Dispatcher {
   pub readonly catalog: Catalog,
   pub readonly registry: Registry,
@@ -254,28 +258,21 @@ fn Dispatcher.dispatch(edit self, edit pool: Checkers, edit journal: Journal, re
     }
   }
 
+  var last_wait = Clock.monotonic()
   while not is_interrupted() {
     invariant @is_in_step(pool) and @continues(old self) and not @is_ruling()
 
-    // The rulings go first, so that `next_job` can't hand one of their requests to a checker.
-    if not @to_rule.is_empty() {
-      @apply_rulings(edit journal)
+    if not @to_rule.is_empty() or not @to_reuse.is_empty() {
+      is_long = Clock.monotonic() - last_wait >= head_start
+      @decide_unasked(edit pool, edit journal, hands_out: is_long)
+      if is_long {
+        @take_replies(edit pool, edit journal, retries, may_block: false)
+      }
+
       continue
     }
 
-    // So do the repeats, which needn't wait for a checker to be free.
-    if not @to_reuse.is_empty() {
-      @reuse_denials(edit journal)
-      _ = tasks.yield_now()  // A signal only arrives at a wait, and a long chain may have no other.
-      continue
-    }
-
-    while pool.has_room() and @next_job() is some(job) {
-      index = job.index
-      pool.ask(job)
-      @start_times[index] = Clock.monotonic()
-    }
-
+    @hand_out(edit pool)
     if pool.are_idle() {
       prove every index, stage in @registry.schedule.stages {
         if stage == :started { @abandoned.has(index) }
@@ -288,24 +285,66 @@ fn Dispatcher.dispatch(edit self, edit pool: Checkers, edit journal: Journal, re
       return
     }
 
-    @await_replies(edit pool, edit journal, retries)
+    @take_replies(edit pool, edit journal, retries, may_block: true)
+    last_wait = Clock.monotonic()
   }
 }
 
 // A claim can name this, and can't name the calls of `tasks`.
 fn is_interrupted() -> Bool { tasks.is_canceled() }
 
-// Decides the requests with rulings that are free to go.
-fn Dispatcher.apply_rulings(edit self, edit journal: Journal) {
-  proved require not @is_ruling()
-  claim @continues(old self)
+// Gives requests to checkers until none is free to go, or there's no room.
+fn Dispatcher.hand_out(edit self, edit pool: Checkers) {
+  proved require @to_rule.is_empty()
+  claim @continues(old self) and @rules_on_same(old self)
+  claim identical(@registry.enrollment, old @registry.enrollment)
+  claim if succeeds { @has_handed_out(pool, old self, old pool) }
   claim if succeeds {
-    not @is_ruling() and every job: Job { @awaits(job) == (old self).awaits(job) }
+    not (pool.has_room() and @registry.schedule.stages.has(:ready))
   }
 
-  claim before Registry.decide(_, index, verdict) {
-    (old @rulings).get(index) == verdict and was_saved(index, verdict, true)
+  while pool.has_room() and @next_job() is some(job) {
+    invariant @continues(old self) and @rules_on_same(old self)
+    invariant @has_handed_out(pool, old self, old pool)
+
+    index = job.index
+    pool.ask(job)
+    @start_times[index] = Clock.monotonic()
   }
+}
+
+// Takes one step along every chain of rulings or reused denials.
+fn Dispatcher.decide_unasked(
+  edit self,
+  edit pool: Checkers,
+  edit journal: Journal,
+  hands_out: Bool,
+) {
+  proved require @is_in_step(pool) and not @is_ruling()
+  claim if succeeds { @is_in_step(pool) and not @is_ruling() }
+  claim @continues(old self)
+
+  claim before Registry.decide(registry, index, verdict) {
+    if (old @rulings).get(index) is some(ruling) {
+      verdict == ruling and was_saved(index, verdict, true)
+    } else {
+      (old self).repeats_denial(registry, index, verdict) and was_saved(index, verdict, false)
+    }
+  }
+
+  // Once these are started, whatever is still free to go needs a checker.
+  ruled = @start_ruled()
+  spared = @start_spared()
+  if hands_out { @hand_out(edit pool) }
+  @reuse_denials(edit journal, spared)
+  @apply_rulings(edit journal, ruled)
+}
+
+// Starts the requests with rulings that are free to go, and returns those rulings.
+fn Dispatcher.start_ruled(edit self) -> List<Reply> {
+  proved require not @is_ruling()
+  claim @continues(old self) and @to_rule.is_empty() and @is_ruling_on(result)
+  claim every job: Job { @awaits(job) == (old self).awaits(job) }
 
   var replies = List<Reply>()
   due = copy @to_rule
@@ -321,6 +360,16 @@ fn Dispatcher.apply_rulings(edit self, edit journal: Journal) {
   }
 
   @to_rule.clear()
+  replies
+}
+
+fn Dispatcher.apply_rulings(edit self, edit journal: Journal, replies: [Reply]) {
+  proved require @is_ruling_on(replies)
+  claim @continues(old self)
+  claim if succeeds {
+    not @is_ruling() and every job: Job { @awaits(job) == (old self).awaits(job) }
+  }
+
   journal.save(replies, is_ruled: true)
   for at, reply in replies {
     invariant @continues(old self) and @is_ruling_on(replies[at..])
@@ -330,13 +379,29 @@ fn Dispatcher.apply_rulings(edit self, edit journal: Journal) {
   }
 }
 
-// Denies the repeats that are free to go and need no checker.
-fn Dispatcher.reuse_denials(edit self, edit journal: Journal) {
-  proved require @to_rule.is_empty() and not @is_ruling()
-  claim @continues(old self)
-  claim if succeeds {
-    not @is_ruling() and every job: Job { @awaits(job) == (old self).awaits(job) }
+// Starts the repeats that are free to go and need no checker, and returns their denials.
+fn Dispatcher.start_spared(edit self) -> List<Reply> {
+  proved require @to_rule.is_empty()
+  claim @continues(old self) and @to_rule.is_empty() and @rules_on_same(old self)
+  claim @is_reusing(result) and @awaits_besides(result, old self)
+
+  var replies = List<Reply>()
+  for index in replace(edit @to_reuse, []) {
+    invariant @continues(old self) and @to_rule.is_empty() and @rules_on_same(old self)
+    invariant @is_reusing(replies) and @awaits_besides(replies, old self)
+
+    if @registry.schedule.stages[index] == :ready and @denial_for(index) is some(denial) {
+      replies.push(Reply { job: @start_one(index), outcome: :answered(denial) })
+    }
   }
+
+  replies
+}
+
+fn Dispatcher.reuse_denials(edit self, edit journal: Journal, replies: [Reply]) {
+  proved require @is_reusing(replies)
+  claim @continues(old self) and @rules_on_same(old self)
+  claim if succeeds { (old self).awaits_besides(replies, self) }
 
   // It changes no roster, and nothing that it decides passes for a checker's answer.
   claim identical(@registry.enrollment, old @registry.enrollment)
@@ -350,19 +415,14 @@ fn Dispatcher.reuse_denials(edit self, edit journal: Journal) {
       and was_saved(index, verdict, false)
   }
 
-  var replies = List<Reply>()
-  for index in replace(edit @to_reuse, []) {
-    invariant @continues(old self) and @to_rule.is_empty() and not @is_ruling()
-    invariant @is_reusing(replies, old self)
-
-    if @registry.schedule.stages[index] == :ready and @denial_for(index) is some(denial) {
-      replies.push(Reply { job: @start_one(index), outcome: :answered(denial) })
-    }
-  }
-
   journal.save(replies, is_ruled: false)
   for at, reply in replies {
-    invariant @continues(old self) and not @is_ruling() and @is_reusing(replies[at..], old self)
+    invariant @continues(old self) and @rules_on_same(old self)
+    invariant @is_reusing(replies[at..]) and (old self).awaits_besides(replies[..at], self)
+    invariant identical(@registry.enrollment, old @registry.enrollment)
+    invariant every index: Size {
+      if @verdicts.has(index) { (old @verdicts).has(index) or @reused.has(index) }
+    }
 
     :answered(denial) = reply.outcome else panic("each of these replies is a denial")
     prove @may_reuse(reply.job.index, denial) and @awaits(reply.job)
@@ -372,7 +432,7 @@ fn Dispatcher.reuse_denials(edit self, edit journal: Journal) {
 
 fn Dispatcher.reuse(edit self, job: Job, denial: Decision) {
   proved require @awaits(job) and @may_reuse(job.index, denial)
-  claim @continues(old self) and @is_ruling() == (old self).is_ruling()
+  claim @continues(old self) and @rules_on_same(old self)
   claim identical(@registry.enrollment, old @registry.enrollment)
   claim every other: Job {
     @awaits(other) == ((old self).awaits(other) and other != job)
@@ -412,16 +472,26 @@ fn Dispatcher.denial_for(self, index: Size) -> Decision? {
   if asked_now == asked_then { @registry.decisions[earlier] } else { none }
 }
 
-fn Dispatcher.await_replies(edit self, edit pool: Checkers, edit journal: Journal, retries: Int) {
+fn Dispatcher.take_replies(
+  edit self,
+  edit pool: Checkers,
+  edit journal: Journal,
+  retries: Int,
+  may_block: Bool,
+) {
   // Nothing that's free to go is left waiting while there's room for it.
-  proved require not (pool.has_room() and @registry.schedule.stages.has(:ready))
-  proved require @to_rule.is_empty()
+  proved require if may_block {
+    @to_rule.is_empty()
+      and @to_reuse.is_empty()
+      and not (pool.has_room() and @registry.schedule.stages.has(:ready))
+  }
+
   proved require @is_in_step(pool) and not @is_ruling()
   claim if succeeds { @is_in_step(pool) and not @is_ruling() }
   claim @continues(old self)
 
   // A verdict is saved before it decides anything, so a save that fails leaves nothing to undo.
-  replies = pool.wait()
+  replies = pool.wait(may_block)
   journal.save(replies, is_ruled: false)
 
   // Every reply is recorded before any checker is started, since a start can fail.
@@ -448,7 +518,7 @@ fn Dispatcher.await_replies(edit self, edit pool: Checkers, edit journal: Journa
 // Starts the next request that's free to go, if there is one.
 fn Dispatcher.next_job(edit self) -> Job? {
   proved require @to_rule.is_empty()
-  claim @to_rule.is_empty() and @is_ruling() == (old self).is_ruling()
+  claim @to_rule.is_empty() and @rules_on_same(old self)
   claim @continues(old self) and @registry.decisions == old @registry.decisions
   claim if result is none { not @registry.schedule.stages.has(:ready) }
   claim if result is some(job) { not (old self).awaits(job) }
@@ -638,10 +708,21 @@ spec fn Dispatcher.is_ruling(self) -> Bool {
   any index, _ in @rulings { @registry.schedule.stages.get(index) == :started }
 }
 
+// Those are the same requests as `earlier`'s, with the same questions.
+spec fn Dispatcher.rules_on_same(self, earlier: Dispatcher) -> Bool {
+  every index, _ in @rulings {
+    (@registry.schedule.stages.get(index) == :started)
+        == (earlier.registry.schedule.stages.get(index) == :started)
+      and @questions.get(index) == earlier.questions.get(index)
+  }
+}
+
 // The replies have the ruling of each such request, once.
 spec fn Dispatcher.is_ruling_on(self, replies: [Reply]) -> Bool {
   (every reply in replies {
-    @rulings.get(reply.job.index) is some(ruling) and reply.outcome == :answered(ruling)
+    @rulings.get(reply.job.index) is some(ruling)
+      and reply.outcome == :answered(ruling)
+      and @questions.get(reply.job.index) == reply.job.question
   })
     and every index, _ in @rulings {
       replies.count(reply => reply.job.index == index)
@@ -674,18 +755,31 @@ spec fn Dispatcher.may_reuse(self, index: Size, verdict: Decision) -> Bool {
       == saves.fingerprint(protocol.question(request, @catalog, @registry.enrollment))
 }
 
-// Since `earlier`, some denials have been reused, and the replies have those that are still to be.
-spec fn Dispatcher.is_reusing(self, replies: [Reply], earlier: Dispatcher) -> Bool {
-  identical(@registry.enrollment, earlier.registry.enrollment)
-    and (every index: Size {
-      if @verdicts.has(index) { earlier.verdicts.has(index) or @reused.has(index) }
-    })
-    and (every reply in replies {
-      reply.outcome is :answered(denial) and @may_reuse(reply.job.index, denial)
-    })
-    and every job: Job {
-      Int(@awaits(job)) == Int(earlier.awaits(job)) + replies_to(job, replies)
-    }
+// Each reply has a denial that may be reused, for a different job that's awaited.
+spec fn Dispatcher.is_reusing(self, replies: [Reply]) -> Bool {
+  (every reply in replies {
+    reply.outcome is :answered(denial) and @may_reuse(reply.job.index, denial)
+  }) and every job: Job { replies_to(job, replies) <= Int(@awaits(job)) }
+}
+
+// It awaits the jobs of these replies, besides those that `other` awaits.
+spec fn Dispatcher.awaits_besides(self, replies: [Reply], other: Dispatcher) -> Bool {
+  every job: Job {
+    Int(@awaits(job)) == Int(other.awaits(job)) + replies_to(job, replies)
+  }
+}
+
+// It still awaits the jobs that it did, and the pool has been given each new one.
+spec fn Dispatcher.has_handed_out(
+  self,
+  pool: Checkers,
+  earlier: Dispatcher,
+  earlier_pool: Checkers,
+) -> Bool {
+  every job: Job {
+    (if earlier.awaits(job) { @awaits(job) })
+      and pool.owes(job) - earlier_pool.owes(job) == Int(@awaits(job)) - Int(earlier.awaits(job))
+  }
 }
 
 // The job has been handed to a checker, and its request has been neither decided nor given up on.

@@ -1088,3 +1088,39 @@ test "no chain that needs no checker holds up another, an unrelated request or a
     }
   })
 }
+
+test "a short chain that needs no checker doesn't cost a longer one its checker"
+    with scenarios, Lab = LabState {} {
+  sim.set_max_delay(0ms)
+  with_requests(full_art + [:add(:di, :bio), :drop(:ann, :art), :add(:cy, :art)], () => {
+    write_rulings(Map.of_pairs([("0", true), ("1", true)]))
+    expect journaled("-j 1 --rulings rulings").exit_code == 0
+    expect asked_since(0) == ["3", "2", "4"]
+  })
+}
+
+// The other generated chains are too short for a check to start or end during one.
+test "checks that go on during a long chain still match one at a time" (
+  steps: Steps,
+  size: PoolSize,
+  is_ruled: Bool,
+) with scenarios, Lab = LabState {} {
+  set_time_limit(120s)
+  var batch = with_repeats(steps)
+  for _ in 0..30 {
+    batch.insert(3, (:add(:cy, :art), :quick, if is_ruled { false } else { none }))
+  }
+
+  for index, (_, attempt, _) in batch {
+    Lab.plan("{index}", if attempt is :slow { :sleeps(30ms) } else { attempt.quirk })
+  }
+
+  (samples, rulings) = (batch.map(item => item.0), rulings_in(batch))
+  with_requests(samples, () => {
+    write_rulings(rulings)
+    result = journaled("-j {size} --timeout 10s --rulings rulings --reuse-denials")
+    expect_one_at_a_time(result, samples, rulings)
+    expect Set.of(asked_since(0)) == Set.of(unspared(to_requests(samples), rulings))
+    expect journaled() == CommandResult { stdout: result.stdout }
+  })
+}
