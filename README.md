@@ -125,7 +125,8 @@ edit for just the requests that are left:
        lanes -u university.json -r requests.jsonl --journal week.journal --retries 0 false > so-far.json
 
 2. Make new inputs, with that report's rosters as the starting ones, and without the requests that it
-   decided or their rulings. This script writes them to the folder part2. The rulings are optional.
+   decided or their rulings. This script writes them to the folder part2, and copies all facts byte
+   for byte. The rulings are optional.
 
        python3 example/carry_over.py part2 so-far.json university.json requests.jsonl rulings.jsonl
 
