@@ -71,7 +71,7 @@
   reused denials, up to 1 ms counts for each time that it looks for answers.
 - An answer doesn't count once its checker is being stopped, as after the timeout.
 - At the end, a checker has 2 seconds to exit after its input closes. One that's stopped gets SIGTERM,
-  and SIGKILL 2 seconds later.
+  and SIGKILL 2 seconds later, whatever its question's size.
 - After a signal, the program waits for its report to be read, however long that takes, and then
   ends by that signal. There's no report after SIGKILL, SIGQUIT or a second Ctrl-C, or after a signal
   that comes while the input or the journal is being read. Then only a journal keeps the decisions.

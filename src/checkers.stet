@@ -5,6 +5,7 @@ import net
 import streams { LineReader }
 import system
 import tasks
+import ./outbox { Outbox }
 import ./protocol
 import ./registry { Decision }
 
@@ -44,8 +45,8 @@ type State =
 
 type Checker {
   state: State,
+  input: Outbox,
   output: LineReader,
-  input_pipe: net.ConnId,
   output_pipe: net.ConnId,
   had_closed_pipe: Bool = false,  // at the last inspection
 }
@@ -73,7 +74,7 @@ pub fn Checkers.new(options: Options) -> Checkers {
 
   Checkers {
     options,
-    processes: Children<Int>.new(system.no_limit),  // A question may be any size.
+    processes: Children<Int>.new(max_queued_bytes: 0),  // Questions go through each `Outbox`.
     next_inspection: Clock.monotonic() + inspection_interval,
     last_listen: Clock.monotonic(),
   }
@@ -152,11 +153,11 @@ pub fn Checkers.wait(edit self, may_block: Bool = true) -> List<Reply> {
   replies
 }
 
-// Writes and reads until there's an event, for at most a small part of the timeout.
+// Waits for the checkers, for at most a small part of the timeout.
 fn Checkers.listen(edit self) {
   limit = (@options.timeout / 10).clamp(1ms, inspection_interval)
   before = Clock.monotonic()
-  tasks.limit_waits(limit, () => @processes.wait())
+  tasks.limit_waits(limit, () => @exchange())
 
   // If it took longer than its limit, this process wasn't running, as after Ctrl-Z.
   @listened += min(Clock.monotonic() - before, limit)
@@ -165,8 +166,22 @@ fn Checkers.listen(edit self) {
 // Writes and reads what it can without waiting.
 fn Checkers.poll(edit self) {
   _ = tasks.yield_now()  // This lets the runtime notice a signal, or a pipe that's ready.
-  tasks.limit_waits(0s, () => @processes.wait())
+  tasks.limit_waits(0s, () => @exchange())
   @listened += min(Clock.monotonic() - @last_listen, max_poll_charge)
+}
+
+// Writes what it can, and then waits for an event or for room to write more.
+fn Checkers.exchange(edit self) {
+  var full_pipes = List<net.ConnId>()
+  for _, edit checker in @checkers {
+    if checker.input.write() is some(pipe) { full_pipes.push(pipe) }
+  }
+
+  if full_pipes.is_empty() {
+    @processes.wait()
+  } else {
+    _ = tasks.race(() => @processes.wait(), () => Net.wait_for_any([], full_pipes))
+  }
 }
 
 pub spec fn replies_to(job: Job, replies: [Reply]) -> Int {
@@ -183,13 +198,13 @@ spec fn is_genuine(reply: Reply) -> Bool {
 // Asks the checkers to exit by closing their input, and stops those that don't.
 pub fn Checkers.shut_down(edit self) {
   if @are_idle() {
-    for key, _ in @checkers {
-      @processes.close(key)
+    for key, edit checker in @checkers {
+      checker.input.close()
       @processes.set_time_limit(key, grace)
     }
 
     while not @processes.is_empty() and not tasks.is_canceled() {
-      @processes.wait()
+      @exchange()
       while @processes.next() is not none {}
     }
   }
@@ -230,8 +245,8 @@ fn Checkers.start(edit self) -> Int {
 
   checker = Checker {
     state: :idle,
+    input: Outbox.new(Exec.stream(child, :input) else panic("the input is a pipe")),
     output: LineReader.new_fail_fast(@options.max_answer_bytes),
-    input_pipe: Exec.stream(child, :input) else panic("the input is a pipe"),
     output_pipe: Exec.stream(child, :output) else panic("the output is a pipe"),
   }
 
@@ -249,19 +264,18 @@ fn Checkers.send(edit self, key: Int, take job: Job) {
   proved require @checkers.get(key) is some(checker) and checker.state is :idle
 
   // The question goes, as it is, to the checker that then has the job.
-  claim before Children<Int>.send(_, to, bytes) { to == key and bytes == old job.question }
+  claim before Outbox.add(input, question) {
+    identical(input, (old @checkers)[key].input) and question == old job.question
+  }
+
   claim job_in(@checkers[key].state) == old job
   claim every other: Job {
     @owes(other) == (old self).owes(other) + Int(other == old job)
   }
 
-  sent = @processes.send(key, job.question)
+  @checkers[key].input.add(job.question)
   @checkers[key].state = :busy(job, @listened + @options.timeout)
-  match sent {
-    :queued => {}
-    :closed => @dismiss(key, "closed its input")
-    :full => panic("the queue has no limit")
-  }
+  if not @checkers[key].input.is_open() { @dismiss(key, "closed its input") }
 }
 
 fn Checkers.handle_output(edit self, key: Int, take bytes: List<u8>) -> Reply? {
@@ -343,11 +357,11 @@ fn Checkers.inspect_pipes(edit self) {
   }
 }
 
-// `Children` closes our end of the output once it has read it all, and of the input once a write
-// has failed. So a checker that closes its input after it has its question may still answer.
+// Our end of the output is closed once it has all been read, and of the input once a write has
+// failed. So a checker that closes its input after it has its question may still answer.
 fn Checker.closed_pipe(self) -> Text? {
   if not Net.is_open(@output_pipe) { return "output" }
-  if not Net.is_open(@input_pipe) { return "input" }
+  if not @input.is_open() { return "input" }
   none
 }
 

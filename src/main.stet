@@ -12,6 +12,7 @@ import ./checkers
 import ./dispatcher { Dispatcher }
 import ./input
 import ./journal { Journal }
+import ./outbox
 import ./registry
 import ./report
 import ./saves
@@ -34,7 +35,10 @@ claim never uses io.Appender.add except [dispatcher.Dispatcher.run]
 claim never uses io.Appender.cut_to except [dispatcher.Dispatcher.run]
 
 // A checker is told nothing but its jobs' questions.
-claim never uses children.Children.send except [checkers.Checkers.send]
+claim never uses outbox.Outbox.add except [checkers.Checkers.send]
+
+// A checker that's stopped would get no time to clean up if `Children` had input for it.
+claim never uses children.Children.send
 
 // Checks enrollment requests on several checker processes, with no queue jumping.
 data Options {

@@ -1124,3 +1124,10 @@ test "checks that go on during a long chain still match one at a time" (
     expect journaled() == CommandResult { stdout: result.stdout }
   })
 }
+
+test "questions that are too large for a pipe arrive whole" with scenarios, Lab = LabState {} {
+  with_requests(last_seat, () => {
+    write_file("u", university.replace("1", json.quote("x".repeat(200_000))))
+    expect_one_at_a_time(lanes("--retries 0 --timeout 2s"), last_seat, Map())
+  })
+}
