@@ -1,11 +1,7 @@
 # Notes
 
 ## Open questions about the spec
-- **Should a denial be reused once its facts have changed?** The ticket for `--reuse-denials` makes
-  no exception. But if a seat has opened since, that would refuse the student and give the seat to a
-  later request, against rule 2. So a denial is only reused if the repeat's question is the same but
-  for its id. After any change to its classes' rosters or the student's classes, the repeat goes to
-  a checker, even if the class is still full, since only the checker knows what matters.
+None.
 
 ## Rules that must always hold
 1. Nobody jumps the queue. A request isn't checked, ruled on or denied as a repeat until every earlier
@@ -28,6 +24,7 @@
    unchanged.
 10. `--reuse-denials` never approves a request by itself, and every repeat has its own entry in the
     report.
+11. No request, ruling or fact that's given is silently dropped or changed.
 
 ## Other rules
 - Any mistake in the input refuses the whole batch before a checker starts, with exit code 2. That
@@ -73,7 +70,8 @@
 - At the end, a checker has 2 seconds to exit after its input closes. One that's stopped gets SIGTERM,
   and SIGKILL 2 seconds later, whatever its question's size.
 - After a signal, the program waits for its report to be read, however long that takes, and then
-  ends by that signal. There's no report after SIGKILL, SIGQUIT or a second Ctrl-C, or after a signal
-  that comes while the input or the journal is being read. Then only a journal keeps the decisions.
+  ends by that signal. There's no report after SIGKILL, SIGQUIT or a Ctrl-C that follows any signal,
+  or after a signal that comes while the input or the journal is being read. Then only a journal
+  keeps the decisions.
 - A class that held up no request isn't listed as a bottleneck. A check causes waiting through all
   its tries and its save, until its request is decided or given up on, or the run stops.

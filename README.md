@@ -51,11 +51,15 @@ If it exits, times out, closes its output, writes too long a line or writes anyt
 stopped along with whatever it started, and the request goes to a new checker. So asking twice has to
 be harmless. Once its retries are used up, the request stays undecided, and so does everything that's
 held behind it. The rest carry on. A checker that's silent can't be told from a slow one, so only
-`--timeout` stops it.
+`--timeout` stops it. In a very busy run, a timeout can come many times late.
+
+A checker that's stopped gets SIGTERM, and 2 seconds to clean up. A checker can't use the terminal.
+One that asks for a password there, or writes to it after `stty tostop`, fails its try.
 
 ## Output
 One JSON object, on standard output. It's also printed in full after Ctrl-C, SIGTERM or SIGHUP, which
-may take a few seconds while the checkers stop. A second Ctrl-C quits at once, and loses the report.
+may take a few seconds while the checkers stop. Ctrl-C after any earlier signal quits at once, and
+loses the report.
 
 - `decisions` has each request's `id`, its `outcome` (`approved`, `denied` or `undecided`) and any
   `reason`, in arrival order. One that a ruling decided ends with `"ruled":true`.
@@ -172,7 +176,8 @@ These are proved for any requests, any order of replies and any failures of chec
 - **Failures.** A checker's failure decides nothing, changes no roster and lets no request go. A
   request that's neither saved nor ruled on is only decided by a reused denial or by a verdict that
   was read from a line with its id, and no two requests share an id. A decision is never changed
-  during a run. Noticing a failure, and cutting each checker's output into lines, are only tested.
+  during a run. Noticing a failure, writing each whole question to its checker and cutting each
+  checker's output into lines are only tested.
 - **No request is lost.** If a run ends without a signal, a failed save or a checker that can't
   start, each request has been decided, has been given up on, or is behind an undecided one. That a
   run ends is only tested, and so is the number of tries.
@@ -191,4 +196,4 @@ bottlenecks, the journal's lock and telling its kinds of damage apart. The tests
 with a one-at-a-time model, on a simulated machine and with 50,000 requests on real checkers that
 crash. Other real checkers flood their output or close their pipes, and real runs are suspended, or
 get a signal at each stage. Runs with a journal are killed and resumed on both. Power cuts are only
-simulated.
+simulated. Questions after going on with a new journal are compared with the original ones.
