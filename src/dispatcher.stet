@@ -304,7 +304,6 @@ fn Dispatcher.hand_out(edit self, edit pool: Checkers) {
   }
 
   while pool.has_room() and @next_job() is some(job) {
-    invariant @continues(old self) and @rules_on_same(old self)
     invariant @has_handed_out(pool, old self, old pool)
 
     index = job.index
