@@ -27,51 +27,53 @@ None.
 11. No request, ruling or fact that's given is silently dropped or changed.
 
 ## Other rules
-- Any mistake in the input refuses the whole batch before a checker starts, with exit code 2. That
-  includes an unknown student, class or field, a repeated id, and a swap of a class for itself.
-- A run takes a whole batch. Requests that arrive meanwhile wait for the next run.
-- A request that can't be carried out still goes to the checker, and is denied whatever that says.
-- A ruling is applied as soon as its request's turn comes, even if every checker is busy. A ruled
-  request that's queued behind a check counts as waiting, like any other.
-- So is a reused denial, and its request counts as waiting in the same way.
-- Checks start and end, and signals are heeded, during a chain of rulings or reused denials. A free
-  checker is first kept for 10 ms, in case the chain ends and frees a request that should go first.
-- A denial is still reused if its facts have changed and then changed back. Only the latest earlier
-  request is looked at, even if one before that was denied on the same facts.
-- A checker's own denial of the impossible is reused, like any other.
+### Input
+- An unknown student, class or field, a repeated id or a swap of a class for itself refuses the whole
+  batch. Blank lines among the requests are skipped, and a null `add` or `drop` counts as left out.
+- The input is read once. Requests that arrive during a run wait for the next one.
+- Names are compared exactly. Rosters and a student's classes are sorted by name, byte by byte.
+
+### Checkers
+- A request that can't be carried out still goes to a checker.
+- A question has no rosters for the student's other classes, since those depend on timing.
+- Checkers are started only as they're needed, and share the dispatcher's standard error. If one can't
+  be started, the run stops and reports what was decided, even if others work.
+- A closed output is noticed within a few seconds, and so is a closed input that keeps a question from
+  being sent. A checker that closes its input after it has its question may still answer. One that
+  exits or closes a pipe just after an answer may cost the next request one try.
+- A try is only timed while the dispatcher waits for its checkers, and for up to 1 ms each time that
+  it looks for answers during a chain of rulings or reused denials. Unless the run is very busy, a
+  timeout comes up to a tenth late, or a second if that's less.
+- An answer doesn't count once its checker is being stopped, as after the timeout.
+- At the end of a run, a checker has 2 seconds to exit after its input closes, and is then stopped.
+
+### Rulings and reused denials
+- Each is applied as soon as its request's turn comes, even if every checker is busy.
+- Checks start and end, and signals are heeded, during a chain of them. A free checker is first kept
+  for 10 ms, in case the chain ends and frees a request that should go first.
+- A denial is still reused if its facts have changed and then changed back, or if the request that the
+  checker denied couldn't have been carried out.
+
+### The journal
+- Checkers' verdicts that arrive together are one save. So are reused denials whose turns come
+  together, and so are such rulings.
 - For a ruling to match the saved one, what counts is what the registrar wrote, even if it approved
   the impossible. A reason that's missing, null or empty is the same reason.
 - A question is unchanged only if it's the same byte for byte, as the checker would read it. So
   spacing in the university's file doesn't matter, but reordering a class's facts or writing `2.0`
   for `2` is refused. That goes for a saved ruling or reused denial too, though no checker saw it.
 - A journal that opens, but can't be written or synced at the start of a run, is a failed save and
-  not a refusal. The run exits with 3, and reports what the journal holds.
-- Verdicts that arrive together are one save. So are rulings whose turns come together, and so are
-  such reused denials.
+  not a refusal. One that's moved, replaced or added to during a run makes the next save fail.
 - Even a blank line at a journal's end is refused, and so is a save with zeros inside it if more zeros
   follow its end. An edit within a line that a crash has also torn may go unnoticed, and is then
   discarded with that save.
-- A journal that's moved, replaced or added to during a run makes the next save fail.
 - A new journal's name is synced too, unless it's made through a link or in an unreadable folder.
-- Blank lines among the requests are skipped, and a null `add` or `drop` counts as left out.
-- Names are compared exactly. Rosters and a student's classes are sorted by name, byte by byte.
-- A question has no rosters for the student's other classes, since those depend on timing.
-- Checkers are started only as they're needed. They share the dispatcher's standard error.
-- If a checker can't be started, the run stops and reports what was decided, even if others work.
-- A checker that exits or closes a pipe just after an answer may cost the next request one try.
+
+### The report
 - Reasons are kept whole, and the report takes about four times their size in memory.
-- A checker that closes its output is stopped within a few seconds, and so is one that can't be sent
-  its question because it has closed its input. One that closes its input later may still answer.
-- A try is only timed while the dispatcher waits for its checkers, and not while it starts others,
-  saves, is suspended or is stuck writing to its log. So the timeout comes later when it's very
-  busy, and otherwise up to a tenth late, or a second if that's less. During a chain of rulings or
-  reused denials, up to 1 ms counts for each time that it looks for answers.
-- An answer doesn't count once its checker is being stopped, as after the timeout.
-- At the end, a checker has 2 seconds to exit after its input closes. One that's stopped gets SIGTERM,
-  and SIGKILL 2 seconds later, whatever its question's size.
 - After a signal, the program waits for its report to be read, however long that takes, and then
-  ends by that signal. There's no report after SIGKILL, SIGQUIT or a Ctrl-C that follows any signal,
-  or after a signal that comes while the input or the journal is being read. Then only a journal
-  keeps the decisions.
-- A class that held up no request isn't listed as a bottleneck. A check causes waiting through all
-  its tries and its save, until its request is decided or given up on, or the run stops.
+  ends by that signal. There's no report after SIGKILL or SIGQUIT, or after a signal that comes while
+  the input or the journal is being read.
+- A check causes waiting through all its tries and its save, until its request is decided or given up
+  on, or the run stops. A request behind it counts as waiting even if it will need no checker. A class
+  that held up no request isn't listed as a bottleneck.
