@@ -11,6 +11,7 @@ import ./registry { Decision, Registry, results_from }
 import ./repeats { find_repeats, is_repeat }
 import ./requests { Request, positions_by_id }
 import ./saves { Entry }
+import ./timing { CheckTimes }
 import ./turns { SerialRun, agrees, ignores_id, is_serial, same_rosters }
 
 // How long a chain that needs no checker goes on before the checkers are served alongside it. Most
@@ -33,11 +34,7 @@ pub type Dispatcher {
   to_reuse: List<Size> = [],
   // The requests that were given up on, each with its last failure. They stay in their lanes.
   pub readonly abandoned: Map<Size, Text> = Map(),
-  // The time from when each request was first sent to a checker until it was decided or given up
-  // on, or the run stopped.
-  pub readonly check_times: Map<Size, Duration> = Map(),
-  // When each check that's still going began.
-  start_times: Map<Size, MonotonicTime> = Map(),
+  pub readonly check_times: CheckTimes = CheckTimes.new(),
   failure_counts: Map<Size, Int> = Map(),
   // The question of each request that has been handed out. Every try uses the same one.
   questions: ProofOnly<SpecMap<Size, Text>> = proof_only(SpecMap<Size, Text>()),
@@ -238,13 +235,8 @@ pub fn Dispatcher.run(edit self, edit journal: Journal, options: checkers.Option
 
 // The checks that are cut short have held up their classes until now.
 fn Dispatcher.wind_up(edit self, edit pool: Checkers) {
-  for index in @start_times.keys() { @stop_timing(index) }
+  @check_times.stop_all()
   pool.shut_down()
-}
-
-fn Dispatcher.stop_timing(edit self, index: Size) {
-  start = @start_times.swap_remove(index) else panic("a check is timed from when it's first sent")
-  @check_times[index] = Clock.monotonic() - start
 }
 
 fn Dispatcher.dispatch(edit self, edit pool: Checkers, edit journal: Journal, retries: Int) {
@@ -308,7 +300,7 @@ fn Dispatcher.hand_out(edit self, edit pool: Checkers) {
 
     index = job.index
     pool.ask(job)
-    @start_times[index] = Clock.monotonic()
+    @check_times.start(index)
   }
 }
 
@@ -569,7 +561,7 @@ fn Dispatcher.record(edit self, reply: Reply, retries: Int) -> Bool {
   index = reply.job.index
   match reply.outcome {
     :answered(verdict) => {
-      @stop_timing(index)
+      @check_times.stop(index)
       @decide(reply.job, verdict, is_reused: proof_only(false))
       false
     }
@@ -642,7 +634,7 @@ fn Dispatcher.count_failure(edit self, job: Job, problem: Str, retries: Int) -> 
   @failure_counts.get_or_insert(job.index, 0) += 1
   should_retry = @failure_counts[job.index] <= retries
   if not should_retry {
-    @stop_timing(job.index)
+    @check_times.stop(job.index)
     @abandoned[job.index] = problem
   }
 

@@ -15,7 +15,7 @@ pub fn render(run: Dispatcher, top: Int) -> Text {
     "{json.quote(class)}:{json.encode(run.registry.enrollment.roster(class))}"
   })
 
-  causes = waiting.rank_classes(run.registry.schedule.requests, run.check_times)
+  causes = waiting.rank_classes(run.registry.schedule.requests, run.check_times.finished)
   bottlenecks = causes.first_items(top).map(cause => {
     json.encode(Bottleneck {
       class: cause.class,
