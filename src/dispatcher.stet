@@ -102,27 +102,51 @@ pub fn Dispatcher.new(
 fn Dispatcher.next_job(edit self) -> Job? {
   proved require @to_rule.is_empty()
   claim @to_rule.is_empty() and @rules_on_same(old self)
-  claim @continues(old self) and @registry.decisions == old @registry.decisions
+  claim @keeps_decisions_of(old self) and @registry.decisions == old @registry.decisions
   claim if result is none { not @registry.schedule.stages.has(:ready) }
   claim if result is some(job) { not (old self).awaits(job) }
   claim every job: Job { @awaits(job) == ((old self).awaits(job) or result == job) }
 
   index = try @registry.start_next()
-  job = job_for(@registry, @catalog, index)
-  @questions = proof_only(@questions.with_entry(index, job.question))
-  job
+  make_job(@registry, @catalog, index, edit @questions)
 }
 
 // Starts a request that's free to go and needs no checker.
 fn Dispatcher.start_one(edit self, index: Size) -> Job {
-  claim @continues(old self) and @to_rule == old @to_rule and result.index == index
+  claim @keeps_decisions_of(old self) and @to_rule == old @to_rule and result.index == index
   claim @registry.schedule.stages == (old @registry.schedule.stages).with_item_at(index, :started)
   claim @questions == (old @questions).with_entry(index, result.question)
 
   @registry.start_one(index)
-  job = job_for(@registry, @catalog, index)
-  @questions = proof_only(@questions.with_entry(index, job.question))
-  job
+  make_job(@registry, @catalog, index, edit @questions)
+}
+
+// Makes the job of a request that has just been started, and adds its question to `questions`. This
+// can't be a method, since Dispatcher's claims don't hold until it's done.
+fn make_job(
+  registry: Registry,
+  catalog: Catalog,
+  index: Size,
+  edit questions: ProofOnly<SpecMap<Size, Text>>,
+) -> Job {
+  require index < registry.schedule.stages.size and registry.schedule.stages[index] == :started
+  claim result.index == index and result.id == registry.schedule.requests[index].id
+  claim questions == (old questions).with_entry(index, result.question)
+
+  // The question is the one that the request would get in its turn.
+  claim every run: SerialRun {
+    if is_serial(run, catalog, registry.start, registry.schedule.requests)
+        and agrees(registry, run) {
+      run.questions.get(index) == result.question
+    }
+  } by {
+    turns.asks_in_turn(registry, catalog, run, index)
+  }
+
+  request = registry.schedule.requests[index]
+  question = protocol.question(request, catalog, registry.enrollment)
+  questions = proof_only(questions.with_entry(index, question))
+  Job { index, id: request.id, question }
 }
 
 fn Dispatcher.decide(edit self, job: Job, verdict: Decision, is_reused: ProofOnly<Bool>) {
@@ -131,7 +155,7 @@ fn Dispatcher.decide(edit self, job: Job, verdict: Decision, is_reused: ProofOnl
   proved require @questions.get(own) == job.question
   proved require if is_reused { @may_reuse(own, verdict) }
   proved require not @abandoned.has(own) and (@rulings.get(own) else verdict) == verdict
-  claim @continues(old self)
+  claim @keeps_decisions_of(old self)
   claim if not verdict.is_approved { identical(@registry.enrollment, old @registry.enrollment) }
   claim every index: Size {
     @verdicts.has(index) == ((old @verdicts).has(index) or index == own)
@@ -183,30 +207,17 @@ fn Dispatcher.decide(edit self, job: Job, verdict: Decision, is_reused: ProofOnl
   }
 }
 
-fn job_for(registry: Registry, catalog: Catalog, index: Size) -> Job {
-  require index < registry.schedule.stages.size and registry.schedule.stages[index] == :started
-  claim result.index == index and result.id == registry.schedule.requests[index].id
-
-  // The question is the one that the request would get in its turn.
-  claim every run: SerialRun {
-    if is_serial(run, catalog, registry.start, registry.schedule.requests)
-        and agrees(registry, run) {
-      run.questions.get(index) == result.question
-    }
-  } by {
-    turns.asks_in_turn(registry, catalog, run, index)
-  }
-
-  request = registry.schedule.requests[index]
-  Job { index, id: request.id, question: protocol.question(request, catalog, registry.enrollment) }
+// Both began with the same university and requests, and look for the same repeats.
+pub spec fn Dispatcher.has_same_input(self, other: Dispatcher) -> Bool {
+  identical(@catalog, other.catalog)
+    and identical(@repeats, other.repeats)
+    and identical(@registry.start, other.registry.start)
+    and @registry.schedule.requests == other.registry.schedule.requests
 }
 
-// It has the same input, and no ruling has been dropped or changed.
-spec fn Dispatcher.builds_on(self, earlier: Dispatcher) -> Bool {
-  identical(@catalog, earlier.catalog)
-    and identical(@repeats, earlier.repeats)
-    and identical(@registry.start, earlier.registry.start)
-    and @registry.schedule.requests == earlier.registry.schedule.requests
+// It has the same input, and no ruling has been dropped or changed. Restoring may have added some.
+spec fn Dispatcher.keeps_rulings_of(self, earlier: Dispatcher) -> Bool {
+  @has_same_input(earlier)
     and every index, ruling in earlier.rulings { @rulings.get(index) == ruling }
 }
 
@@ -219,13 +230,10 @@ spec fn Dispatcher.awaits(self, job: Job) -> Bool {
     and @questions.get(job.index) == job.question
 }
 
-// It's the same run, and no decision has been changed.
-pub spec fn Dispatcher.continues(self, earlier: Dispatcher) -> Bool {
-  identical(@catalog, earlier.catalog)
+// It has the same input and just the same rulings, and no decision has been dropped or changed.
+pub spec fn Dispatcher.keeps_decisions_of(self, earlier: Dispatcher) -> Bool {
+  @has_same_input(earlier)
     and identical(@rulings, earlier.rulings)
-    and identical(@repeats, earlier.repeats)
-    and identical(@registry.start, earlier.registry.start)
-    and @registry.schedule.requests == earlier.registry.schedule.requests
     and every index, decision in earlier.registry.decisions {
       decision is none or @registry.decisions.get(index) == some(decision)
     }

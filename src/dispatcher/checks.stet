@@ -4,7 +4,7 @@ part of dispatcher
 // Gives requests to checkers until none is free to go, or there's no room.
 fn Dispatcher.hand_out(edit self, edit pool: Checkers) {
   proved require @to_rule.is_empty()
-  claim @continues(old self) and @rules_on_same(old self)
+  claim @keeps_decisions_of(old self) and @rules_on_same(old self)
   claim identical(@registry.enrollment, old @registry.enrollment)
   claim if succeeds { @has_handed_out(pool, old self, old pool) }
   claim if succeeds {
@@ -36,7 +36,7 @@ fn Dispatcher.take_replies(
 
   proved require @is_in_step(pool) and not @is_ruling()
   claim if succeeds { @is_in_step(pool) and not @is_ruling() }
-  claim @continues(old self)
+  claim @keeps_decisions_of(old self)
 
   // A verdict is saved before it decides anything, so a save that fails leaves nothing to undo.
   replies = pool.wait(may_block)
@@ -57,7 +57,7 @@ fn Dispatcher.take_replies(
       pool.owes(other) + to_retry[at..].count_of(other) == Int(@awaits(other))
     }
 
-    prove @awaits(job) and @continues(old self) and @registry.decisions[job.index] is none
+    prove @awaits(job) and @keeps_decisions_of(old self) and @registry.decisions[job.index] is none
     prove (old self).needs_checker(job.index)
     pool.ask_again(job)
   }
@@ -68,7 +68,7 @@ fn Dispatcher.record(edit self, reply: Reply, retries: Int) -> Bool {
   spec own = reply.job.index
 
   proved require @awaits(reply.job)
-  claim @continues(old self) and @is_ruling() == (old self).is_ruling()
+  claim @keeps_decisions_of(old self) and @is_ruling() == (old self).is_ruling()
   claim every job: Job {
     @awaits(job) == ((old self).awaits(job) and (result or job != reply.job))
   }

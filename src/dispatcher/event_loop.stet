@@ -8,7 +8,7 @@ const head_start = 10ms
 // Works until nothing more can be decided. If it fails, the decisions so far still stand.
 pub fn Dispatcher.run(edit self, edit journal: Journal, options: checkers.Options, retries: Int) {
   proved require not @registry.schedule.stages.has(:started)
-  claim @continues(old self)
+  claim @keeps_decisions_of(old self)
 
   // A request is only decided by its ruling, or else by a checker's verdict on that request or a
   // denial of the one that it repeats, and never by a failure.
@@ -50,7 +50,7 @@ fn Dispatcher.wind_up(edit self, edit pool: Checkers) {
 
 fn Dispatcher.dispatch(edit self, edit pool: Checkers, edit journal: Journal, retries: Int) {
   proved require @is_in_step(pool) and not @is_ruling()
-  claim @continues(old self)
+  claim @keeps_decisions_of(old self)
 
   // No request is lost. Unless the run is cut short, each is decided, given up on or held back.
   claim if succeeds and not is_interrupted returned true {
@@ -61,7 +61,7 @@ fn Dispatcher.dispatch(edit self, edit pool: Checkers, edit journal: Journal, re
 
   var last_wait = Clock.monotonic()
   while not is_interrupted() {
-    invariant @is_in_step(pool) and @continues(old self) and not @is_ruling()
+    invariant @is_in_step(pool) and @keeps_decisions_of(old self) and not @is_ruling()
 
     if not @to_rule.is_empty() or not @to_reuse.is_empty() {
       is_long = Clock.monotonic() - last_wait >= head_start

@@ -10,7 +10,7 @@ fn Dispatcher.decide_unasked(
 ) {
   proved require @is_in_step(pool) and not @is_ruling()
   claim if succeeds { @is_in_step(pool) and not @is_ruling() }
-  claim @continues(old self)
+  claim @keeps_decisions_of(old self)
 
   claim before Registry.decide(registry, index, verdict) {
     if (old @rulings).get(index) is some(ruling) {
@@ -31,13 +31,13 @@ fn Dispatcher.decide_unasked(
 // Starts the requests with rulings that are free to go, and returns those rulings.
 fn Dispatcher.start_ruled(edit self) -> List<Reply> {
   proved require not @is_ruling()
-  claim @continues(old self) and @to_rule.is_empty() and @is_ruling_on(result)
+  claim @keeps_decisions_of(old self) and @to_rule.is_empty() and @is_ruling_on(result)
   claim every job: Job { @awaits(job) == (old self).awaits(job) }
 
   var replies = List<Reply>()
   due = copy @to_rule
   for at, index in due {
-    invariant @continues(old self) and @to_rule == due
+    invariant @keeps_decisions_of(old self) and @to_rule == due
     invariant every job: Job { @awaits(job) == (old self).awaits(job) }
     invariant every done in due[..at] { @registry.schedule.stages.get(done) != :ready }
     invariant @is_ruling_on(replies)
@@ -53,14 +53,14 @@ fn Dispatcher.start_ruled(edit self) -> List<Reply> {
 
 fn Dispatcher.apply_rulings(edit self, edit journal: Journal, replies: [Reply]) {
   proved require @is_ruling_on(replies)
-  claim @continues(old self)
+  claim @keeps_decisions_of(old self)
   claim if succeeds {
     not @is_ruling() and every job: Job { @awaits(job) == (old self).awaits(job) }
   }
 
   journal.save(replies, is_ruled: true)
   for at, reply in replies {
-    invariant @continues(old self) and @is_ruling_on(replies[at..])
+    invariant @keeps_decisions_of(old self) and @is_ruling_on(replies[at..])
     invariant every job: Job { @awaits(job) == (old self).awaits(job) }
 
     @decide(reply.job, @rulings[reply.job.index], is_reused: proof_only(false))
@@ -70,12 +70,12 @@ fn Dispatcher.apply_rulings(edit self, edit journal: Journal, replies: [Reply]) 
 // Starts the repeats that are free to go and need no checker, and returns their denials.
 fn Dispatcher.start_spared(edit self) -> List<Reply> {
   proved require @to_rule.is_empty()
-  claim @continues(old self) and @to_rule.is_empty() and @rules_on_same(old self)
+  claim @keeps_decisions_of(old self) and @to_rule.is_empty() and @rules_on_same(old self)
   claim @is_reusing(result) and @awaits_besides(result, old self)
 
   var replies = List<Reply>()
   for index in replace(edit @to_reuse, []) {
-    invariant @continues(old self) and @to_rule.is_empty() and @rules_on_same(old self)
+    invariant @keeps_decisions_of(old self) and @to_rule.is_empty() and @rules_on_same(old self)
     invariant @is_reusing(replies) and @awaits_besides(replies, old self)
 
     if @registry.schedule.stages[index] == :ready and @denial_for(index) is some(denial) {
@@ -88,7 +88,7 @@ fn Dispatcher.start_spared(edit self) -> List<Reply> {
 
 fn Dispatcher.reuse_denials(edit self, edit journal: Journal, replies: [Reply]) {
   proved require @is_reusing(replies)
-  claim @continues(old self) and @rules_on_same(old self)
+  claim @keeps_decisions_of(old self) and @rules_on_same(old self)
   claim if succeeds { (old self).awaits_besides(replies, self) }
 
   // It changes no roster, and nothing that it decides passes for a checker's answer.
@@ -105,7 +105,7 @@ fn Dispatcher.reuse_denials(edit self, edit journal: Journal, replies: [Reply]) 
 
   journal.save(replies, is_ruled: false)
   for at, reply in replies {
-    invariant @continues(old self) and @rules_on_same(old self)
+    invariant @keeps_decisions_of(old self) and @rules_on_same(old self)
     invariant @is_reusing(replies[at..]) and (old self).awaits_besides(replies[..at], self)
     invariant identical(@registry.enrollment, old @registry.enrollment)
     invariant every index: Size {
@@ -120,7 +120,7 @@ fn Dispatcher.reuse_denials(edit self, edit journal: Journal, replies: [Reply]) 
 
 fn Dispatcher.reuse(edit self, job: Job, denial: Decision) {
   proved require @awaits(job) and @may_reuse(job.index, denial)
-  claim @continues(old self) and @rules_on_same(old self)
+  claim @keeps_decisions_of(old self) and @rules_on_same(old self)
   claim identical(@registry.enrollment, old @registry.enrollment)
   claim every other: Job {
     @awaits(other) == ((old self).awaits(other) and other != job)

@@ -8,7 +8,7 @@ pub data Clash { message: Text }
 pub fn Dispatcher.restore(edit self, saved: [Entry]) {
   proved require not @registry.schedule.stages.has(:started)
   claim if succeeds {
-    not @registry.schedule.stages.has(:started) and @builds_on(old self)
+    not @registry.schedule.stages.has(:started) and @keeps_rulings_of(old self)
   }
 
   // No saved decision is lost or changed.
@@ -43,7 +43,7 @@ pub fn Dispatcher.restore(edit self, saved: [Entry]) {
   }
 
   for index in 0..@registry.schedule.requests.size {
-    invariant not @registry.schedule.stages.has(:started) and @builds_on(old self)
+    invariant not @registry.schedule.stages.has(:started) and @keeps_rulings_of(old self)
     invariant every other in 0..@registry.decisions.size {
       if other < index and by_index.get(other) is some(entry) {
         @has_restored(other, entry)
@@ -60,7 +60,7 @@ fn Dispatcher.restore_one(edit self, index: Size, entry: Entry) {
   proved require not @registry.schedule.stages.has(:started)
   proved require @registry.schedule.requests.get(index)?.id == entry.id
   claim if succeeds {
-    not @registry.schedule.stages.has(:started) and @builds_on(old self)
+    not @registry.schedule.stages.has(:started) and @keeps_rulings_of(old self)
   }
 
   claim if succeeds {
