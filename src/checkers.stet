@@ -5,6 +5,7 @@ import net
 import streams { LineReader }
 import system
 import tasks
+import ./jobs { Job, Judgment }
 import ./outbox { Outbox }
 import ./protocol
 import ./registry { Decision }
@@ -34,7 +35,12 @@ pub data Options {
 pub data Reply { job: Job, outcome: Outcome }
 pub type Outcome = answered(Decision) | failed(Text)
 
-pub data Job { index: Size, id: Text, question: Text }
+// Returns none if the checker failed.
+pub fn Reply.judgment(self) -> Judgment? {
+  :answered(verdict) = @outcome else return none
+  Judgment { job: @job, verdict }
+}
+
 pub data CannotStart { reason: Text }
 
 type State =

@@ -5,9 +5,10 @@ part dispatcher/restoring, dispatcher/event_loop, dispatcher/checks, dispatcher/
 import json
 import system
 import tasks
-import ./checkers { Checkers, Job, Reply, replies_to }
+import ./checkers { Checkers, Reply, replies_to }
 import ./enrollment { is_possible }
 import ./input { Catalog, University }
+import ./jobs { Job, Judgment, judgments_on }
 import ./journal { Journal }
 import ./protocol
 import ./registry { Decision, Registry, results_from }

@@ -2,7 +2,7 @@
 import io
 import system
 import tasks
-import ./checkers { Reply }
+import ./jobs { Judgment }
 import ./saves { Entry }
 
 pub type Journal {
@@ -38,19 +38,16 @@ pub fn Journal.prepare(edit self) {
   })
 }
 
-// Makes the verdicts among these replies safe from a power cut. A signal doesn't interrupt it.
-pub fn Journal.save(edit self, replies: [Reply], is_ruled: Bool) {
-  claim if succeeds
-      and old @log is not none
-      and replies.any(reply => reply.outcome is :answered(_)) {
+// Makes these verdicts safe from a power cut. A signal doesn't interrupt it.
+pub fn Journal.save(edit self, judgments: [Judgment], is_ruled: Bool) {
+  claim if succeeds and old @log is not none and not judgments.is_empty() {
     io.Appender.add returned _ and @is_synced()
   }
 
   edit log = @log else return
-  entries = replies.filter_map(reply => entry_for(reply, is_ruled))
-  if entries.is_empty() { return }
+  if judgments.is_empty() { return }
 
-  bytes = saves.encode(@save_count + 1, entries)
+  bytes = saves.encode(@save_count + 1, judgments.map(judgment => entry_for(judgment, is_ruled)))
   tasks.uncanceled(forever, () => {
     log.add(bytes)
     log.sync()
@@ -63,7 +60,7 @@ spec fn Journal.is_synced(self) -> Bool {
   io.Appender.sync returned _ and @log is some(log) and log.synced_size == log.size
 }
 
-fn entry_for(reply: Reply, is_ruled: Bool) -> Entry? {
-  :answered(verdict) = reply.outcome else return none
-  Entry { id: reply.job.id, fingerprint: saves.fingerprint(reply.job.question), verdict, is_ruled }
+fn entry_for(judgment: Judgment, is_ruled: Bool) -> Entry {
+  Judgment { job, verdict } = judgment
+  Entry { id: job.id, fingerprint: saves.fingerprint(job.question), verdict, is_ruled }
 }

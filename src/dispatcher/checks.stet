@@ -40,7 +40,7 @@ fn Dispatcher.take_replies(
 
   // A verdict is saved before it decides anything, so a save that fails leaves nothing to undo.
   replies = pool.wait(may_block)
-  journal.save(replies, is_ruled: false)
+  journal.save(replies.filter_map(reply => reply.judgment()), is_ruled: false)
 
   // Every reply is recorded before any checker is started, since a start can fail.
   var to_retry = List<Job>()

@@ -96,11 +96,9 @@ fn is_interrupted() -> Bool { tasks.is_canceled() }
 
 // The journal's latest save succeeded, and had this verdict on this request.
 spec fn was_saved(index: Size, verdict: Decision, as_ruled: Bool) -> Bool {
-  last Journal.save(_, replies, is_ruled) returned _
+  last Journal.save(_, judgments, is_ruled) returned _
     and is_ruled == as_ruled
-    and any reply in replies {
-      reply.job.index == index and reply.outcome == :answered(verdict)
-    }
+    and any judgment in judgments { judgment.job.index == index and judgment.verdict == verdict }
 }
 
 spec fn Dispatcher.needs_checker(self, index: Size) -> Bool {

@@ -29,67 +29,67 @@ fn Dispatcher.decide_unasked(
 }
 
 // Starts the requests with rulings that are free to go, and returns those rulings.
-fn Dispatcher.start_ruled(edit self) -> List<Reply> {
+fn Dispatcher.start_ruled(edit self) -> List<Judgment> {
   proved require not @is_ruling()
   claim @keeps_decisions_of(old self) and @to_rule.is_empty() and @is_ruling_on(result)
   claim every job: Job { @awaits(job) == (old self).awaits(job) }
 
-  var replies = List<Reply>()
+  var judgments = List<Judgment>()
   due = copy @to_rule
   for at, index in due {
     invariant @keeps_decisions_of(old self) and @to_rule == due
     invariant every job: Job { @awaits(job) == (old self).awaits(job) }
     invariant every done in due[..at] { @registry.schedule.stages.get(done) != :ready }
-    invariant @is_ruling_on(replies)
+    invariant @is_ruling_on(judgments)
 
     if @registry.schedule.stages[index] == :ready {
-      replies.push(Reply { job: @start_one(index), outcome: :answered(@rulings[index]) })
+      judgments.push(Judgment { job: @start_one(index), verdict: @rulings[index] })
     }
   }
 
   @to_rule.clear()
-  replies
+  judgments
 }
 
-fn Dispatcher.apply_rulings(edit self, edit journal: Journal, replies: [Reply]) {
-  proved require @is_ruling_on(replies)
+fn Dispatcher.apply_rulings(edit self, edit journal: Journal, judgments: [Judgment]) {
+  proved require @is_ruling_on(judgments)
   claim @keeps_decisions_of(old self)
   claim if succeeds {
     not @is_ruling() and every job: Job { @awaits(job) == (old self).awaits(job) }
   }
 
-  journal.save(replies, is_ruled: true)
-  for at, reply in replies {
-    invariant @keeps_decisions_of(old self) and @is_ruling_on(replies[at..])
+  journal.save(judgments, is_ruled: true)
+  for at, judgment in judgments {
+    invariant @keeps_decisions_of(old self) and @is_ruling_on(judgments[at..])
     invariant every job: Job { @awaits(job) == (old self).awaits(job) }
 
-    @decide(reply.job, @rulings[reply.job.index], is_reused: proof_only(false))
+    @decide(judgment.job, judgment.verdict, is_reused: proof_only(false))
   }
 }
 
 // Starts the repeats that are free to go and need no checker, and returns their denials.
-fn Dispatcher.start_spared(edit self) -> List<Reply> {
+fn Dispatcher.start_spared(edit self) -> List<Judgment> {
   proved require @to_rule.is_empty()
   claim @keeps_decisions_of(old self) and @to_rule.is_empty() and @rules_on_same(old self)
   claim @is_reusing(result) and @awaits_besides(result, old self)
 
-  var replies = List<Reply>()
+  var judgments = List<Judgment>()
   for index in replace(edit @to_reuse, []) {
     invariant @keeps_decisions_of(old self) and @to_rule.is_empty() and @rules_on_same(old self)
-    invariant @is_reusing(replies) and @awaits_besides(replies, old self)
+    invariant @is_reusing(judgments) and @awaits_besides(judgments, old self)
 
     if @registry.schedule.stages[index] == :ready and @denial_for(index) is some(denial) {
-      replies.push(Reply { job: @start_one(index), outcome: :answered(denial) })
+      judgments.push(Judgment { job: @start_one(index), verdict: denial })
     }
   }
 
-  replies
+  judgments
 }
 
-fn Dispatcher.reuse_denials(edit self, edit journal: Journal, replies: [Reply]) {
-  proved require @is_reusing(replies)
+fn Dispatcher.reuse_denials(edit self, edit journal: Journal, judgments: [Judgment]) {
+  proved require @is_reusing(judgments)
   claim @keeps_decisions_of(old self) and @rules_on_same(old self)
-  claim if succeeds { (old self).awaits_besides(replies, self) }
+  claim if succeeds { (old self).awaits_besides(judgments, self) }
 
   // It changes no roster, and nothing that it decides passes for a checker's answer.
   claim identical(@registry.enrollment, old @registry.enrollment)
@@ -103,18 +103,17 @@ fn Dispatcher.reuse_denials(edit self, edit journal: Journal, replies: [Reply]) 
       and was_saved(index, verdict, false)
   }
 
-  journal.save(replies, is_ruled: false)
-  for at, reply in replies {
+  journal.save(judgments, is_ruled: false)
+  for at, judgment in judgments {
     invariant @keeps_decisions_of(old self) and @rules_on_same(old self)
-    invariant @is_reusing(replies[at..]) and (old self).awaits_besides(replies[..at], self)
+    invariant @is_reusing(judgments[at..]) and (old self).awaits_besides(judgments[..at], self)
     invariant identical(@registry.enrollment, old @registry.enrollment)
     invariant every index: Size {
       if @verdicts.has(index) { (old @verdicts).has(index) or @reused.has(index) }
     }
 
-    :answered(denial) = reply.outcome else panic("each of these replies is a denial")
-    prove @may_reuse(reply.job.index, denial) and @awaits(reply.job)
-    @reuse(reply.job, denial)
+    prove @may_reuse(judgment.job.index, judgment.verdict) and @awaits(judgment.job)
+    @reuse(judgment.job, judgment.verdict)
   }
 }
 
@@ -174,15 +173,15 @@ spec fn Dispatcher.rules_on_same(self, earlier: Dispatcher) -> Bool {
   }
 }
 
-// The replies have the ruling of each such request, once.
-spec fn Dispatcher.is_ruling_on(self, replies: [Reply]) -> Bool {
-  (every reply in replies {
-    @rulings.get(reply.job.index) is some(ruling)
-      and reply.outcome == :answered(ruling)
-      and @questions.get(reply.job.index) == reply.job.question
+// The judgments have the ruling of each such request, once.
+spec fn Dispatcher.is_ruling_on(self, judgments: [Judgment]) -> Bool {
+  (every judgment in judgments {
+    @rulings.get(judgment.job.index) is some(ruling)
+      and judgment.verdict == ruling
+      and @questions.get(judgment.job.index) == judgment.job.question
   })
     and every index, _ in @rulings {
-      replies.count(reply => reply.job.index == index)
+      judgments.count(judgment => judgment.job.index == index)
         == Int(@registry.schedule.stages.get(index) == :started)
     }
 }
@@ -212,16 +211,15 @@ spec fn Dispatcher.may_reuse(self, index: Size, verdict: Decision) -> Bool {
       == saves.fingerprint(protocol.question(request, @catalog, @registry.enrollment))
 }
 
-// Each reply has a denial that may be reused, for a different job that's awaited.
-spec fn Dispatcher.is_reusing(self, replies: [Reply]) -> Bool {
-  (every reply in replies {
-    reply.outcome is :answered(denial) and @may_reuse(reply.job.index, denial)
-  }) and every job: Job { replies_to(job, replies) <= Int(@awaits(job)) }
+// Each judgment has a denial that may be reused, for a different job that's awaited.
+spec fn Dispatcher.is_reusing(self, judgments: [Judgment]) -> Bool {
+  (every judgment in judgments { @may_reuse(judgment.job.index, judgment.verdict) })
+    and every job: Job { judgments_on(job, judgments) <= Int(@awaits(job)) }
 }
 
-// It awaits the jobs of these replies, besides those that `other` awaits.
-spec fn Dispatcher.awaits_besides(self, replies: [Reply], other: Dispatcher) -> Bool {
+// It awaits the jobs of these judgments, besides those that `other` awaits.
+spec fn Dispatcher.awaits_besides(self, judgments: [Judgment], other: Dispatcher) -> Bool {
   every job: Job {
-    Int(@awaits(job)) == Int(other.awaits(job)) + replies_to(job, replies)
+    Int(@awaits(job)) == Int(other.awaits(job)) + judgments_on(job, judgments)
   }
 }
