@@ -23,20 +23,18 @@ pub type Dispatcher {
   pub readonly registry: Registry,
   // The registrar's verdicts, which take the place of a checker's. They include the saved ones.
   pub readonly rulings: Map<Size, Decision>,
-  // The requests with rulings whose turns may have come.
-  to_rule: List<Size>,
   // The request that each repeat repeats. It's empty unless denials are reused.
   repeats: Map<Size, Size>,
   // The requests that a checker denied, each with its question's fingerprint. Reused and restored
   // denials count too. It's only kept if there are `repeats`.
   denials: Map<Size, Text> = Map(),
-  // The repeats whose turns may have come.
-  to_reuse: List<Size> = [],
+  // The repeats and the requests with rulings whose turns may have come. They may need no checker.
+  maybe_known: List<Size>,
   // The requests that were given up on, each with its last failure. They stay in their lanes.
   pub readonly abandoned: Map<Size, Text> = Map(),
   pub readonly check_times: CheckTimes = CheckTimes.new(),
   failure_counts: Map<Size, Int> = Map(),
-  // The question of each request that has been handed out. Every try uses the same one.
+  // The question of each request that has been started. Every try uses the same one.
   questions: ProofOnly<SpecMap<Size, Text>> = proof_only(SpecMap<Size, Text>()),
   // What the checker or the registrar said, for each request that has been decided.
   verdicts: ProofOnly<SpecMap<Size, Decision>> = proof_only(SpecMap<Size, Decision>()),
@@ -54,7 +52,7 @@ pub type Dispatcher {
 
   // A ruling isn't overlooked when its turn comes, and no other verdict decides its request.
   claim every index, ruling in @rulings {
-    (if @registry.schedule.stages.get(index) == :ready { @to_rule.has(index) })
+    (if @registry.schedule.stages.get(index) == :ready { @maybe_known.has(index) })
       and (if @verdicts.has(index) { @verdicts.get(index) == ruling })
   }
 
@@ -94,18 +92,24 @@ pub fn Dispatcher.new(
   claim reuses_denials or result.repeats.is_empty()
 
   University { catalog, enrollment } = take university
-  to_rule = rulings.keys()
+  maybe_known = rulings.keys()
   repeats = if reuses_denials { find_repeats(requests) } else { Map<Size, Size>() }
-  Dispatcher { catalog, registry: Registry.new(enrollment, requests), rulings, to_rule, repeats }
+  Dispatcher {
+    catalog,
+    registry: Registry.new(enrollment, requests),
+    rulings,
+    maybe_known,
+    repeats,
+  }
 }
 
 // Starts the next request that's free to go, if there is one.
 fn Dispatcher.next_job(edit self) -> Job? {
-  proved require @to_rule.is_empty()
-  claim @to_rule.is_empty() and @rules_on_same(old self)
+  proved require @maybe_known.is_empty()
+  claim @maybe_known.is_empty()
   claim @keeps_decisions_of(old self) and @registry.decisions == old @registry.decisions
   claim if result is none { not @registry.schedule.stages.has(:ready) }
-  claim if result is some(job) { not (old self).awaits(job) }
+  claim if result is some(job) { not (old self).awaits(job) and not @rulings.has(job.index) }
   claim every job: Job { @awaits(job) == ((old self).awaits(job) or result == job) }
 
   index = try @registry.start_next()
@@ -114,7 +118,7 @@ fn Dispatcher.next_job(edit self) -> Job? {
 
 // Starts a request that's free to go and needs no checker.
 fn Dispatcher.start_one(edit self, index: Size) -> Job {
-  claim @keeps_decisions_of(old self) and @to_rule == old @to_rule and result.index == index
+  claim @keeps_decisions_of(old self) and @maybe_known == old @maybe_known and result.index == index
   claim @registry.schedule.stages == (old @registry.schedule.stages).with_item_at(index, :started)
   claim @questions == (old @questions).with_entry(index, result.question)
 
@@ -179,16 +183,12 @@ fn Dispatcher.decide(edit self, job: Job, verdict: Decision, is_reused: ProofOnl
 
   for at, follower in @registry.schedule.followers[index] {
     invariant every other, _ in @rulings {
-      if (old @to_rule).has(other) or @registry.schedule.followers[index][..at].has(other) {
-        @to_rule.has(other)
+      if (old @maybe_known).has(other) or @registry.schedule.followers[index][..at].has(other) {
+        @maybe_known.has(other)
       }
     }
 
-    if @rulings.has(follower) {
-      @to_rule.push(follower)
-    } else if @repeats.has(follower) {
-      @to_reuse.push(follower)
-    }
+    if @rulings.has(follower) or @repeats.has(follower) { @maybe_known.push(follower) }
   }
 
   prove every run: SerialRun {
@@ -222,11 +222,11 @@ spec fn Dispatcher.keeps_rulings_of(self, earlier: Dispatcher) -> Bool {
     and every index, ruling in earlier.rulings { @rulings.get(index) == ruling }
 }
 
-// The job has been handed to a checker, and its request has been neither decided nor given up on.
+// The job has been started, and has been neither decided nor given up on. Its verdict may be owed
+// by a checker, or be known and waiting to be saved.
 spec fn Dispatcher.awaits(self, job: Job) -> Bool {
   @registry.schedule.stages.get(job.index) == :started
     and not @abandoned.has(job.index)
-    and not @rulings.has(job.index)
     and job.id == @registry.schedule.requests[job.index].id
     and @questions.get(job.index) == job.question
 }

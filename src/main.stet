@@ -25,8 +25,7 @@ claim never uses registry.Registry.decide except [dispatcher.Dispatcher.decide]
 
 claim never uses dispatcher.Dispatcher.decide except [
   dispatcher.Dispatcher.record,
-  dispatcher.Dispatcher.apply_rulings,
-  dispatcher.Dispatcher.reuse,
+  dispatcher.Dispatcher.decide_known,
   dispatcher.Dispatcher.restore_one,
 ]
 

@@ -3,8 +3,8 @@ part of dispatcher
 
 // Gives requests to checkers until none is free to go, or there's no room.
 fn Dispatcher.hand_out(edit self, edit pool: Checkers) {
-  proved require @to_rule.is_empty()
-  claim @keeps_decisions_of(old self) and @rules_on_same(old self)
+  proved require @maybe_known.is_empty()
+  claim @keeps_decisions_of(old self)
   claim identical(@registry.enrollment, old @registry.enrollment)
   claim if succeeds { @has_handed_out(pool, old self, old pool) }
   claim if succeeds {
@@ -29,13 +29,11 @@ fn Dispatcher.take_replies(
 ) {
   // Nothing that's free to go is left waiting while there's room for it.
   proved require if may_block {
-    @to_rule.is_empty()
-      and @to_reuse.is_empty()
-      and not (pool.has_room() and @registry.schedule.stages.has(:ready))
+    @maybe_known.is_empty() and not (pool.has_room() and @registry.schedule.stages.has(:ready))
   }
 
-  proved require @is_in_step(pool) and not @is_ruling()
-  claim if succeeds { @is_in_step(pool) and not @is_ruling() }
+  proved require @is_in_step(pool)
+  claim if succeeds { @is_in_step(pool) }
   claim @keeps_decisions_of(old self)
 
   // A verdict is saved before it decides anything, so a save that fails leaves nothing to undo.
@@ -67,8 +65,8 @@ fn Dispatcher.take_replies(
 fn Dispatcher.record(edit self, reply: Reply, retries: Int) -> Bool {
   spec own = reply.job.index
 
-  proved require @awaits(reply.job)
-  claim @keeps_decisions_of(old self) and @is_ruling() == (old self).is_ruling()
+  proved require @awaits(reply.job) and not @rulings.has(own)
+  claim @keeps_decisions_of(old self)
   claim every job: Job {
     @awaits(job) == ((old self).awaits(job) and (result or job != reply.job))
   }
@@ -101,7 +99,7 @@ fn Dispatcher.record(edit self, reply: Reply, retries: Int) -> Bool {
 
 // Returns true if the request should be tried again. Either way, it keeps its place.
 fn Dispatcher.count_failure(edit self, job: Job, problem: Str, retries: Int) -> Bool {
-  proved require @awaits(job)
+  proved require @awaits(job) and not @rulings.has(job.index)
 
   @failure_counts.get_or_insert(job.index, 0) += 1
   should_retry = @failure_counts[job.index] <= retries
@@ -115,7 +113,7 @@ fn Dispatcher.count_failure(edit self, job: Job, problem: Str, retries: Int) -> 
   should_retry
 }
 
-// It still awaits the jobs that it did, and the pool has been given each new one.
+// It still awaits the jobs that it did, and each new one has no ruling and has gone to the pool.
 spec fn Dispatcher.has_handed_out(
   self,
   pool: Checkers,
@@ -123,12 +121,14 @@ spec fn Dispatcher.has_handed_out(
   earlier_pool: Checkers,
 ) -> Bool {
   every job: Job {
-    (if earlier.awaits(job) { @awaits(job) })
+    (if earlier.awaits(job) or @rulings.has(job.index) { @awaits(job) == earlier.awaits(job) })
       and pool.owes(job) - earlier_pool.owes(job) == Int(@awaits(job)) - Int(earlier.awaits(job))
   }
 }
 
-// The pool owes one reply for each job that's awaited, and no others.
+// The pool owes one reply for each job that's awaited, and no others. None of them has a ruling.
 spec fn Dispatcher.is_in_step(self, pool: Checkers) -> Bool {
-  every job: Job { pool.owes(job) == Int(@awaits(job)) }
+  every job: Job {
+    pool.owes(job) == Int(@awaits(job)) and not (@awaits(job) and @rulings.has(job.index))
+  }
 }

@@ -49,7 +49,7 @@ fn Dispatcher.wind_up(edit self, edit pool: Checkers) {
 }
 
 fn Dispatcher.dispatch(edit self, edit pool: Checkers, edit journal: Journal, retries: Int) {
-  proved require @is_in_step(pool) and not @is_ruling()
+  proved require @is_in_step(pool)
   claim @keeps_decisions_of(old self)
 
   // No request is lost. Unless the run is cut short, each is decided, given up on or held back.
@@ -61,9 +61,9 @@ fn Dispatcher.dispatch(edit self, edit pool: Checkers, edit journal: Journal, re
 
   var last_wait = Clock.monotonic()
   while not is_interrupted() {
-    invariant @is_in_step(pool) and @keeps_decisions_of(old self) and not @is_ruling()
+    invariant @is_in_step(pool) and @keeps_decisions_of(old self)
 
-    if not @to_rule.is_empty() or not @to_reuse.is_empty() {
+    if not @maybe_known.is_empty() {
       is_long = Clock.monotonic() - last_wait >= head_start
       @decide_unasked(edit pool, edit journal, hands_out: is_long)
       if is_long {

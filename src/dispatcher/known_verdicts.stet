@@ -1,154 +1,66 @@
 // The verdicts that are known without asking a checker: rulings and reused denials.
+//
+// Deciding one may free another, so they're taken in rounds. A round is one step along each chain.
 part of dispatcher
 
-// Takes one step along every chain of rulings or reused denials.
+// The known verdicts whose turns have come together. Each list is one save.
+data Round { denials: List<Judgment> = [], rulings: List<Judgment> = [] }
+
+// Takes one step along every chain of known verdicts.
 fn Dispatcher.decide_unasked(
   edit self,
   edit pool: Checkers,
   edit journal: Journal,
   hands_out: Bool,
 ) {
-  proved require @is_in_step(pool) and not @is_ruling()
-  claim if succeeds { @is_in_step(pool) and not @is_ruling() }
+  proved require @is_in_step(pool)
+  claim if succeeds { @is_in_step(pool) }
   claim @keeps_decisions_of(old self)
 
-  claim before Registry.decide(registry, index, verdict) {
-    if (old @rulings).get(index) is some(ruling) {
-      verdict == ruling and was_saved(index, verdict, true)
-    } else {
-      (old self).repeats_denial(registry, index, verdict) and was_saved(index, verdict, false)
-    }
-  }
-
-  // Once these are started, whatever is still free to go needs a checker.
-  ruled = @start_ruled()
-  spared = @start_spared()
+  round = @start_round()
   if hands_out { @hand_out(edit pool) }
-  @reuse_denials(edit journal, spared)
-  @apply_rulings(edit journal, ruled)
+  @finish_round(edit journal, round)
 }
 
-// Starts the requests with rulings that are free to go, and returns those rulings.
-fn Dispatcher.start_ruled(edit self) -> List<Judgment> {
-  proved require not @is_ruling()
-  claim @keeps_decisions_of(old self) and @to_rule.is_empty() and @is_ruling_on(result)
-  claim every job: Job { @awaits(job) == (old self).awaits(job) }
+// Starts the requests that are free to go and have known verdicts. Whatever is still free to go
+// after this needs a checker.
+fn Dispatcher.start_round(edit self) -> Round {
+  claim @keeps_decisions_of(old self) and @maybe_known.is_empty()
+  claim @are_known(result.denials, false) and @are_known(result.rulings, true)
+  claim every job: Job {
+    Int(@awaits(job)) == Int((old self).awaits(job)) + result.count(job)
+  }
 
-  var judgments = List<Judgment>()
-  due = copy @to_rule
-  for at, index in due {
-    invariant @keeps_decisions_of(old self) and @to_rule == due
-    invariant every job: Job { @awaits(job) == (old self).awaits(job) }
-    invariant every done in due[..at] { @registry.schedule.stages.get(done) != :ready }
-    invariant @is_ruling_on(judgments)
+  var round = Round {}
+  indexes = copy @maybe_known
+  for at, index in indexes {
+    invariant @keeps_decisions_of(old self) and @maybe_known == indexes
+    invariant every done in indexes[..at] {
+      if @rulings.has(done) { @registry.schedule.stages.get(done) != :ready }
+    }
 
-    if @registry.schedule.stages[index] == :ready {
-      judgments.push(Judgment { job: @start_one(index), verdict: @rulings[index] })
+    invariant @are_known(round.denials, false) and @are_known(round.rulings, true)
+    invariant every job: Job {
+      Int(@awaits(job)) == Int((old self).awaits(job)) + round.count(job)
+    }
+
+    if @registry.schedule.stages[index] == :ready and @known_verdict(index) is some(verdict) {
+      judgment = Judgment { job: @start_one(index), verdict }
+      if @rulings.has(index) { round.rulings.push(judgment) } else { round.denials.push(judgment) }
     }
   }
 
-  @to_rule.clear()
-  judgments
+  @maybe_known.clear()
+  round
 }
 
-fn Dispatcher.apply_rulings(edit self, edit journal: Journal, judgments: [Judgment]) {
-  proved require @is_ruling_on(judgments)
-  claim @keeps_decisions_of(old self)
-  claim if succeeds {
-    not @is_ruling() and every job: Job { @awaits(job) == (old self).awaits(job) }
-  }
-
-  journal.save(judgments, is_ruled: true)
-  for at, judgment in judgments {
-    invariant @keeps_decisions_of(old self) and @is_ruling_on(judgments[at..])
-    invariant every job: Job { @awaits(job) == (old self).awaits(job) }
-
-    @decide(judgment.job, judgment.verdict, is_reused: proof_only(false))
-  }
-}
-
-// Starts the repeats that are free to go and need no checker, and returns their denials.
-fn Dispatcher.start_spared(edit self) -> List<Judgment> {
-  proved require @to_rule.is_empty()
-  claim @keeps_decisions_of(old self) and @to_rule.is_empty() and @rules_on_same(old self)
-  claim @is_reusing(result) and @awaits_besides(result, old self)
-
-  var judgments = List<Judgment>()
-  for index in replace(edit @to_reuse, []) {
-    invariant @keeps_decisions_of(old self) and @to_rule.is_empty() and @rules_on_same(old self)
-    invariant @is_reusing(judgments) and @awaits_besides(judgments, old self)
-
-    if @registry.schedule.stages[index] == :ready and @denial_for(index) is some(denial) {
-      judgments.push(Judgment { job: @start_one(index), verdict: denial })
-    }
-  }
-
-  judgments
-}
-
-fn Dispatcher.reuse_denials(edit self, edit journal: Journal, judgments: [Judgment]) {
-  proved require @is_reusing(judgments)
-  claim @keeps_decisions_of(old self) and @rules_on_same(old self)
-  claim if succeeds { (old self).awaits_besides(judgments, self) }
-
-  // It changes no roster, and nothing that it decides passes for a checker's answer.
-  claim identical(@registry.enrollment, old @registry.enrollment)
-  claim every index: Size {
-    if @verdicts.has(index) { (old @verdicts).has(index) or @reused.has(index) }
-  }
-
-  claim before Registry.decide(registry, index, verdict) {
-    not (old @rulings).has(index)
-      and (old self).repeats_denial(registry, index, verdict)
-      and was_saved(index, verdict, false)
-  }
-
-  journal.save(judgments, is_ruled: false)
-  for at, judgment in judgments {
-    invariant @keeps_decisions_of(old self) and @rules_on_same(old self)
-    invariant @is_reusing(judgments[at..]) and (old self).awaits_besides(judgments[..at], self)
-    invariant identical(@registry.enrollment, old @registry.enrollment)
-    invariant every index: Size {
-      if @verdicts.has(index) { (old @verdicts).has(index) or @reused.has(index) }
-    }
-
-    prove @may_reuse(judgment.job.index, judgment.verdict) and @awaits(judgment.job)
-    @reuse(judgment.job, judgment.verdict)
-  }
-}
-
-fn Dispatcher.reuse(edit self, job: Job, denial: Decision) {
-  proved require @awaits(job) and @may_reuse(job.index, denial)
-  claim @keeps_decisions_of(old self) and @rules_on_same(old self)
-  claim identical(@registry.enrollment, old @registry.enrollment)
-  claim every other: Job {
-    @awaits(other) == ((old self).awaits(other) and other != job)
-  }
-
-  claim every index: Size {
-    (if @verdicts.has(index) { (old @verdicts).has(index) or @reused.has(index) })
-      and (if (old @reused).has(index) { @reused.has(index) })
-  }
-
-  claim every index: Size {
-    every verdict: Decision {
-      if (old self).may_reuse(index, verdict) { @may_reuse(index, verdict) }
-    }
-  }
-
-  claim before Registry.decide(registry, index, verdict) {
-    index == job.index and verdict == denial and (old self).repeats_denial(registry, index, verdict)
-  }
-
-  @decide(job, denial, is_reused: proof_only(true))
-}
-
-// Returns the denial to reuse for a repeat whose turn has come, if there is one. A denial only
+// Returns the verdict on a request whose turn has come, unless that takes a checker. A denial only
 // holds for the facts that it was given on. Once they change, as when a seat opens, one at a time
 // might approve the repeat.
-fn Dispatcher.denial_for(self, index: Size) -> Decision? {
-  claim if result is some(denial) { @may_reuse(index, denial) }
+fn Dispatcher.known_verdict(self, index: Size) -> Decision? {
+  claim if result is some(verdict) { @is_known(index, verdict) } else { not @rulings.has(index) }
 
+  if @rulings.get(index) is some(ruling) { return ruling }
   earlier = try @repeats.get(index)
   asked_then = try @denials.get(earlier)
 
@@ -159,31 +71,106 @@ fn Dispatcher.denial_for(self, index: Size) -> Decision? {
   if asked_now == asked_then { @registry.decisions[earlier] } else { none }
 }
 
-// Some request with a ruling has been started, and hasn't yet been decided.
-spec fn Dispatcher.is_ruling(self) -> Bool {
-  any index, _ in @rulings { @registry.schedule.stages.get(index) == :started }
+// Saves the round's verdicts, and decides their requests.
+fn Dispatcher.finish_round(edit self, edit journal: Journal, round: Round) {
+  proved require @are_known(round.denials, false) and @are_known(round.rulings, true)
+  proved require every job: Job { round.count(job) <= Int(@awaits(job)) }
+  claim @keeps_decisions_of(old self)
+  claim if succeeds {
+    every job: Job {
+      Int(@awaits(job)) == Int((old self).awaits(job)) - round.count(job)
+    }
+  }
+
+  claim before Registry.decide(registry, index, verdict) {
+    (old self).is_ruled_or_reused(registry, index, verdict)
+      and was_saved(index, verdict, (old @rulings).has(index))
+  }
+
+  @save_and_decide(edit journal, round.denials, is_ruled: false)
+  @save_and_decide(edit journal, round.rulings, is_ruled: true)
 }
 
-// Those are the same requests as `earlier`'s, with the same questions.
-spec fn Dispatcher.rules_on_same(self, earlier: Dispatcher) -> Bool {
-  every index, _ in @rulings {
-    (@registry.schedule.stages.get(index) == :started)
-        == (earlier.registry.schedule.stages.get(index) == :started)
-      and @questions.get(index) == earlier.questions.get(index)
+fn Dispatcher.save_and_decide(edit self, edit journal: Journal, known: [Judgment], is_ruled: Bool) {
+  proved require @are_known(known, is_ruled)
+  proved require every job: Job { judgments_on(job, known) <= Int(@awaits(job)) }
+  claim @keeps_decisions_of(old self)
+  claim if succeeds { @has_decided(known, old self) }
+  claim is_ruled or @has_only_reused(old self)
+
+  claim before Registry.decide(registry, index, verdict) {
+    (old self).is_ruled_or_reused(registry, index, verdict)
+      and was_saved(index, verdict, (old @rulings).has(index))
+  }
+
+  journal.save(known, is_ruled)
+  for at, judgment in known {
+    invariant @keeps_decisions_of(old self) and (is_ruled or @has_only_reused(old self))
+    invariant @are_known(known[at..], is_ruled) and @has_decided(known[..at], old self)
+
+    prove @is_known(judgment.job.index, judgment.verdict) and @awaits(judgment.job)
+    @decide_known(judgment.job, judgment.verdict)
   }
 }
 
-// The judgments have the ruling of each such request, once.
-spec fn Dispatcher.is_ruling_on(self, judgments: [Judgment]) -> Bool {
-  (every judgment in judgments {
-    @rulings.get(judgment.job.index) is some(ruling)
-      and judgment.verdict == ruling
-      and @questions.get(judgment.job.index) == judgment.job.question
-  })
-    and every index, _ in @rulings {
-      judgments.count(judgment => judgment.job.index == index)
-        == Int(@registry.schedule.stages.get(index) == :started)
+fn Dispatcher.decide_known(edit self, job: Job, verdict: Decision) {
+  proved require @awaits(job) and @is_known(job.index, verdict)
+  claim @keeps_decisions_of(old self)
+  claim every other: Job {
+    @awaits(other) == ((old self).awaits(other) and other != job)
+  }
+
+  claim @rulings.has(job.index) or @has_only_reused(old self)
+
+  // Reusing one denial doesn't spoil the others in its round.
+  claim @rulings.has(job.index) or every index: Size {
+    every denial: Decision {
+      if (old self).may_reuse(index, denial) { @may_reuse(index, denial) }
     }
+  }
+
+  claim before Registry.decide(registry, index, used) {
+    index == job.index and used == verdict and (old self).is_ruled_or_reused(registry, index, used)
+  }
+
+  @decide(job, verdict, is_reused: proof_only(not @rulings.has(job.index)))
+}
+
+// The verdict is the request's ruling or, if it has none, a denial that it may reuse.
+spec fn Dispatcher.is_known(self, index: Size, verdict: Decision) -> Bool {
+  if @rulings.get(index) is some(ruling) { verdict == ruling } else { @may_reuse(index, verdict) }
+}
+
+// Each judgment has its request's known verdict. They're all rulings, or all reused denials.
+spec fn Dispatcher.are_known(self, judgments: [Judgment], is_ruled: Bool) -> Bool {
+  every judgment in judgments {
+    @is_known(judgment.job.index, judgment.verdict) and @rulings.has(judgment.job.index) == is_ruled
+  }
+}
+
+// The verdict is a checker's denial of the request that this one repeats, and that request would
+// still get the question that it was denied on.
+spec fn Dispatcher.may_reuse(self, index: Size, verdict: Decision) -> Bool {
+  @repeats.get(index) is some(earlier)
+    and @verdicts.get(earlier) == verdict
+    and @registry.schedule.requests.get(earlier) is some(request)
+    and protocol.question(request, @catalog, @registry.enrollment) returns _
+    and @denials.get(earlier)
+      == saves.fingerprint(protocol.question(request, @catalog, @registry.enrollment))
+}
+
+// The verdict is the request's ruling or, if it has none, the denial of the one that it repeats.
+spec fn Dispatcher.is_ruled_or_reused(
+  self,
+  registry: Registry,
+  index: Size,
+  verdict: Decision,
+) -> Bool {
+  if @rulings.get(index) is some(ruling) {
+    verdict == ruling
+  } else {
+    @repeats_denial(registry, index, verdict)
+  }
 }
 
 // The verdict is a denial, and it's how the request that this one repeats was decided, with no
@@ -200,26 +187,23 @@ spec fn Dispatcher.repeats_denial(
     and registry.decisions.get(earlier) == some(some(verdict))
 }
 
-// The verdict is a checker's denial of the request that this one repeats, and that request would
-// still get the question that it was denied on.
-spec fn Dispatcher.may_reuse(self, index: Size, verdict: Decision) -> Bool {
-  @repeats.get(index) is some(earlier)
-    and @verdicts.get(earlier) == verdict
-    and @registry.schedule.requests.get(earlier) is some(request)
-    and protocol.question(request, @catalog, @registry.enrollment) returns _
-    and @denials.get(earlier)
-      == saves.fingerprint(protocol.question(request, @catalog, @registry.enrollment))
-}
-
-// Each judgment has a denial that may be reused, for a different job that's awaited.
-spec fn Dispatcher.is_reusing(self, judgments: [Judgment]) -> Bool {
-  (every judgment in judgments { @may_reuse(judgment.job.index, judgment.verdict) })
-    and every job: Job { judgments_on(job, judgments) <= Int(@awaits(job)) }
-}
-
-// It awaits the jobs of these judgments, besides those that `other` awaits.
-spec fn Dispatcher.awaits_besides(self, judgments: [Judgment], other: Dispatcher) -> Bool {
-  every job: Job {
-    Int(@awaits(job)) == Int(other.awaits(job)) + judgments_on(job, judgments)
+// No roster has changed since `earlier`, and each request that has been decided since is marked as
+// a reused denial, so that its verdict can't pass for a checker's answer.
+spec fn Dispatcher.has_only_reused(self, earlier: Dispatcher) -> Bool {
+  identical(@registry.enrollment, earlier.registry.enrollment) and every index: Size {
+    (if @verdicts.has(index) { earlier.verdicts.has(index) or @reused.has(index) })
+      and (if earlier.reused.has(index) { @reused.has(index) })
   }
+}
+
+// It awaits the jobs that `earlier` did, apart from those of these judgments.
+spec fn Dispatcher.has_decided(self, judgments: [Judgment], earlier: Dispatcher) -> Bool {
+  every job: Job {
+    Int(@awaits(job)) == Int(earlier.awaits(job)) - judgments_on(job, judgments)
+  }
+}
+
+// How many of the round's verdicts are on this job.
+spec fn Round.count(self, job: Job) -> Int {
+  judgments_on(job, @denials) + judgments_on(job, @rulings)
 }
