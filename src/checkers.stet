@@ -16,9 +16,7 @@ const grace = 2s
 // How often the pipes are looked at, since `Children` has no event for the end of one.
 const inspection_interval = 1s
 
-// While the dispatcher has work of its own, the checkers are served at most this often. The time in
-// between counts toward their timeouts, as far as `max_poll_charge`.
-const poll_interval = 200us
+// The most that one `poll` adds to the clock for timeouts.
 const max_poll_charge = 1ms
 
 pub type Count = Int where it >= 1
@@ -63,10 +61,11 @@ pub type Checkers {
   checkers: Map<Int, Checker> = Map(),
   next_key: Int = 0,
   next_inspection: MonotonicTime,
-  // The time spent listening to the checkers, which is the clock for timeouts. At any other time no
-  // question is written and no answer is read, so a delay then isn't a checker's fault.
+  // The clock for timeouts. It runs while `wait` listens to the checkers, since a delay at any
+  // other time isn't their fault. Each `poll` also adds the time since `last_listen`, up to
+  // `max_poll_charge`, or a hung checker would never time out while it's only polled.
   listened: Duration = 0s,
-  last_listen: MonotonicTime,
+  last_listen: MonotonicTime,  // when `wait` or `poll` last finished with the pipes
 }
   claim every key, _ in @checkers { key < @next_key }
 
@@ -124,20 +123,32 @@ pub fn Checkers.ask_again(edit self, take job: Job) {
 }
 
 // Waits until something may have happened, or the task is canceled, and returns any replies.
-// Unless it `may_block`, it only takes what's there already.
-pub fn Checkers.wait(edit self, may_block: Bool = true) -> List<Reply> {
-  // No job is lost or answered twice, and no reply is for a job that wasn't given.
-  claim every job: Job { @owes(job) + replies_to(job, result) == (old self).owes(job) }
+pub fn Checkers.wait(edit self) -> List<Reply> {
+  claim @gave_replies(result, old self)
 
-  // A failure is never passed off as a verdict.
-  claim every reply in result { is_genuine(reply) }
+  @listen()
+  @take_replies()
+}
 
-  claim if not may_block { Checkers.listen never called }
+// Writes and reads what it can without waiting, and returns any replies.
+pub fn Checkers.poll(edit self) -> List<Reply> {
+  claim @gave_replies(result, old self)
+  claim Checkers.listen never called
 
-  if not may_block and Clock.monotonic() - @last_listen < poll_interval { return [] }
-  if may_block { @listen() } else { @poll() }
+  _ = tasks.yield_now()  // This lets the runtime notice a signal, or a pipe that's ready.
+  tasks.limit_waits(0s, () => @exchange())
+  @listened += min(@time_unheard(), max_poll_charge)
+  @take_replies()
+}
+
+// How long it has been since the last `wait` or `poll`.
+pub fn Checkers.time_unheard(self) -> Duration { Clock.monotonic() - @last_listen }
+
+// Turns what has just been heard into replies, and dismisses the checkers that have broken down.
+fn Checkers.take_replies(edit self) -> List<Reply> {
+  claim @gave_replies(result, old self)
+
   @last_listen = Clock.monotonic()
-
   var replies = List<Reply>()
   while @processes.next() is some(event) {
     // A job leaves the checkers only as its reply joins the list.
@@ -169,13 +180,6 @@ fn Checkers.listen(edit self) {
   @listened += min(Clock.monotonic() - before, limit)
 }
 
-// Writes and reads what it can without waiting.
-fn Checkers.poll(edit self) {
-  _ = tasks.yield_now()  // This lets the runtime notice a signal, or a pipe that's ready.
-  tasks.limit_waits(0s, () => @exchange())
-  @listened += min(Clock.monotonic() - @last_listen, max_poll_charge)
-}
-
 // Writes what it can, and then waits for an event or for room to write more.
 fn Checkers.exchange(edit self) {
   var full_pipes = List<net.ConnId>()
@@ -192,6 +196,13 @@ fn Checkers.exchange(edit self) {
 
 pub spec fn replies_to(job: Job, replies: [Reply]) -> Int {
   replies.count(reply => reply.job == job)
+}
+
+// Since `earlier`, no job has been lost or answered twice, no reply is for a job that wasn't given,
+// and no failure is passed off as a verdict.
+pub spec fn Checkers.gave_replies(self, replies: [Reply], earlier: Checkers) -> Bool {
+  (every job: Job { @owes(job) + replies_to(job, replies) == earlier.owes(job) })
+    and every reply in replies { is_genuine(reply) }
 }
 
 // A verdict was read from a line that had its job's id.

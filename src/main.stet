@@ -29,6 +29,9 @@ claim never uses dispatcher.Dispatcher.decide except [
   dispatcher.Dispatcher.restore_one,
 ]
 
+// The dispatcher only waits for answers where it's proved to have nothing else to do.
+claim never uses checkers.Checkers.wait except [dispatcher.Dispatcher.wait_for_checkers]
+
 // Nothing is written until the run has got past every refusal.
 claim never uses io.Appender.add except [dispatcher.Dispatcher.run]
 claim never uses io.Appender.cut_to except [dispatcher.Dispatcher.run]

@@ -20,24 +20,23 @@ fn Dispatcher.hand_out(edit self, edit pool: Checkers) {
   }
 }
 
-fn Dispatcher.take_replies(
+// Saves the verdicts among these replies, decides their requests and tries the failed ones again.
+fn Dispatcher.handle_replies(
   edit self,
+  replies: [Reply],
   edit pool: Checkers,
   edit journal: Journal,
   retries: Int,
-  may_block: Bool,
 ) {
-  // Nothing that's free to go is left waiting while there's room for it.
-  proved require if may_block {
-    @maybe_known.is_empty() and not (pool.has_room() and @registry.schedule.stages.has(:ready))
+  proved require every job: Job {
+    pool.owes(job) + replies_to(job, replies) == Int(@awaits(job))
   }
 
-  proved require @is_in_step(pool)
+  proved require @awaits_no_ruling()
   claim if succeeds { @is_in_step(pool) }
   claim @keeps_decisions_of(old self)
 
   // A verdict is saved before it decides anything, so a save that fails leaves nothing to undo.
-  replies = pool.wait(may_block)
   journal.save(replies.filter_map(reply => reply.judgment()), is_ruled: false)
 
   // Every reply is recorded before any checker is started, since a start can fail.
@@ -128,7 +127,9 @@ spec fn Dispatcher.has_handed_out(
 
 // The pool owes one reply for each job that's awaited, and no others. None of them has a ruling.
 spec fn Dispatcher.is_in_step(self, pool: Checkers) -> Bool {
-  every job: Job {
-    pool.owes(job) == Int(@awaits(job)) and not (@awaits(job) and @rulings.has(job.index))
-  }
+  @awaits_no_ruling() and every job: Job { pool.owes(job) == Int(@awaits(job)) }
+}
+
+spec fn Dispatcher.awaits_no_ruling(self) -> Bool {
+  every job: Job { not (@awaits(job) and @rulings.has(job.index)) }
 }

@@ -1,9 +1,11 @@
 // The event loop, which takes turns between the checkers and the verdicts that need none.
 part of dispatcher
 
-// How long a chain that needs no checker goes on before the checkers are served alongside it. Most
+// During a chain of known verdicts, the checkers are first left alone for `head_start`. Most chains
 // have ended by then, so the request behind one doesn't lose a free checker to a shorter chain.
+// After that, they're given work in every round, and polled at most once in each `poll_interval`.
 const head_start = 10ms
+const poll_interval = 200us
 
 // Works until nothing more can be decided. If it fails, the decisions so far still stand.
 pub fn Dispatcher.run(edit self, edit journal: Journal, options: checkers.Options, retries: Int) {
@@ -16,7 +18,7 @@ pub fn Dispatcher.run(edit self, edit journal: Journal, options: checkers.Option
     if (old @rulings).get(index) is some(ruling) {
       verdict == ruling
     } else {
-      (last Checkers.wait returned replies and any reply in replies {
+      (last Checkers.take_replies returned replies and any reply in replies {
         reply.job.index == index and reply.outcome == :answered(verdict)
       }) or (old self).repeats_denial(registry, index, verdict)
     }
@@ -63,32 +65,53 @@ fn Dispatcher.dispatch(edit self, edit pool: Checkers, edit journal: Journal, re
   while not is_interrupted() {
     invariant @is_in_step(pool) and @keeps_decisions_of(old self)
 
-    if not @maybe_known.is_empty() {
-      is_long = Clock.monotonic() - last_wait >= head_start
-      @decide_unasked(edit pool, edit journal, hands_out: is_long)
-      if is_long {
-        @take_replies(edit pool, edit journal, retries, may_block: false)
+    if @maybe_known.is_empty() {
+      @hand_out(edit pool)
+      if pool.are_idle() {
+        proof only_abandoned_are_left(self, pool)
+        return
       }
 
-      continue
+      @wait_for_checkers(edit pool, edit journal, retries)
+      last_wait = Clock.monotonic()
+    } else if Clock.monotonic() - last_wait < head_start {
+      round = @start_round()
+      @finish_round(edit journal, round)
+    } else {
+      // Work is handed out in the middle of the round, when all that's free to go needs a checker.
+      round = @start_round()
+      @hand_out(edit pool)
+      @finish_round(edit journal, round)
+      if pool.time_unheard() >= poll_interval { @poll_checkers(edit pool, edit journal, retries) }
     }
-
-    @hand_out(edit pool)
-    if pool.are_idle() {
-      prove every index, stage in @registry.schedule.stages {
-        if stage == :started { @abandoned.has(index) }
-      } by {
-        // Otherwise this job would be awaited, and the pool owes nothing.
-        spec id = @registry.schedule.requests[index].id
-        prove not @awaits(Job { index, id, question: @questions.get(index) else "" })
-      }
-
-      return
-    }
-
-    @take_replies(edit pool, edit journal, retries, may_block: true)
-    last_wait = Clock.monotonic()
   }
+}
+
+fn Dispatcher.wait_for_checkers(
+  edit self,
+  edit pool: Checkers,
+  edit journal: Journal,
+  retries: Int,
+) {
+  // Nothing that's free to go is left waiting while there's room for it.
+  proved require @maybe_known.is_empty()
+    and not (pool.has_room() and @registry.schedule.stages.has(:ready))
+
+  proved require @is_in_step(pool)
+  claim if succeeds { @is_in_step(pool) }
+  claim @keeps_decisions_of(old self)
+
+  replies = pool.wait()
+  @handle_replies(replies, edit pool, edit journal, retries)
+}
+
+fn Dispatcher.poll_checkers(edit self, edit pool: Checkers, edit journal: Journal, retries: Int) {
+  proved require @is_in_step(pool)
+  claim if succeeds { @is_in_step(pool) }
+  claim @keeps_decisions_of(old self)
+
+  replies = pool.poll()
+  @handle_replies(replies, edit pool, edit journal, retries)
 }
 
 // A claim can name this, and can't name the calls of `tasks`.
@@ -105,4 +128,16 @@ spec fn Dispatcher.needs_checker(self, index: Size) -> Bool {
   index < @registry.decisions.size
     and @registry.decisions[index] is none
     and not @rulings.has(index)
+}
+
+// Once the pool owes nothing, every request that's started and undecided has been given up on.
+proof fn only_abandoned_are_left(state: Dispatcher, pool: Checkers) {
+  require state.is_in_step(pool) and every job: Job { pool.owes(job) == 0 }
+  claim every index, stage in state.registry.schedule.stages {
+    if stage == :started { state.abandoned.has(index) }
+  } by {
+    // Otherwise this job would be awaited.
+    spec id = state.registry.schedule.requests[index].id
+    prove not state.awaits(Job { index, id, question: state.questions.get(index) else "" })
+  }
 }

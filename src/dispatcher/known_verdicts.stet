@@ -6,22 +6,6 @@ part of dispatcher
 // The known verdicts whose turns have come together. Each list is one save.
 data Round { denials: List<Judgment> = [], rulings: List<Judgment> = [] }
 
-// Takes one step along every chain of known verdicts.
-fn Dispatcher.decide_unasked(
-  edit self,
-  edit pool: Checkers,
-  edit journal: Journal,
-  hands_out: Bool,
-) {
-  proved require @is_in_step(pool)
-  claim if succeeds { @is_in_step(pool) }
-  claim @keeps_decisions_of(old self)
-
-  round = @start_round()
-  if hands_out { @hand_out(edit pool) }
-  @finish_round(edit journal, round)
-}
-
 // Starts the requests that are free to go and have known verdicts. Whatever is still free to go
 // after this needs a checker.
 fn Dispatcher.start_round(edit self) -> Round {
