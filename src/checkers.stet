@@ -122,33 +122,42 @@ pub fn Checkers.ask_again(edit self, take job: Job) {
   @send(key, job)
 }
 
-// Waits until something may have happened, or the task is canceled, and returns any replies.
-pub fn Checkers.wait(edit self) -> List<Reply> {
-  claim @gave_replies(result, old self)
+// Waits until there may be replies to take, or the task is canceled, but for no more than a small
+// part of the timeout.
+pub fn Checkers.wait(edit self) {
+  claim every job: Job { @owes(job) == (old self).owes(job) }
 
-  @listen()
-  @take_replies()
+  limit = (@options.timeout / 10).clamp(1ms, inspection_interval)
+  before = Clock.monotonic()
+  tasks.limit_waits(limit, () => @exchange())
+
+  // If it took longer than its limit, this process wasn't running, as after Ctrl-Z.
+  @listened += min(Clock.monotonic() - before, limit)
+  @last_listen = Clock.monotonic()
 }
 
-// Writes and reads what it can without waiting, and returns any replies.
-pub fn Checkers.poll(edit self) -> List<Reply> {
-  claim @gave_replies(result, old self)
-  claim Checkers.listen never called
+// Writes and reads what it can without waiting. There may then be replies to take.
+pub fn Checkers.poll(edit self) {
+  claim every job: Job { @owes(job) == (old self).owes(job) }
+  claim Checkers.wait never called
 
   _ = tasks.yield_now()  // This lets the runtime notice a signal, or a pipe that's ready.
   tasks.limit_waits(0s, () => @exchange())
   @listened += min(@time_unheard(), max_poll_charge)
-  @take_replies()
+  @last_listen = Clock.monotonic()
 }
 
 // How long it has been since the last `wait` or `poll`.
 pub fn Checkers.time_unheard(self) -> Duration { Clock.monotonic() - @last_listen }
 
-// Turns what has just been heard into replies, and dismisses the checkers that have broken down.
-fn Checkers.take_replies(edit self) -> List<Reply> {
-  claim @gave_replies(result, old self)
+// Returns the replies that `wait` or `poll` has brought in, and dismisses any broken checkers.
+pub fn Checkers.take_replies(edit self) -> List<Reply> {
+  // No job is lost or answered twice, and no reply is for a job that wasn't given.
+  claim every job: Job { @owes(job) + replies_to(job, result) == (old self).owes(job) }
 
-  @last_listen = Clock.monotonic()
+  // A failure is never passed off as a verdict.
+  claim every reply in result { is_genuine(reply) }
+
   var replies = List<Reply>()
   while @processes.next() is some(event) {
     // A job leaves the checkers only as its reply joins the list.
@@ -170,16 +179,6 @@ fn Checkers.take_replies(edit self) -> List<Reply> {
   replies
 }
 
-// Waits for the checkers, for at most a small part of the timeout.
-fn Checkers.listen(edit self) {
-  limit = (@options.timeout / 10).clamp(1ms, inspection_interval)
-  before = Clock.monotonic()
-  tasks.limit_waits(limit, () => @exchange())
-
-  // If it took longer than its limit, this process wasn't running, as after Ctrl-Z.
-  @listened += min(Clock.monotonic() - before, limit)
-}
-
 // Writes what it can, and then waits for an event or for room to write more.
 fn Checkers.exchange(edit self) {
   var full_pipes = List<net.ConnId>()
@@ -196,13 +195,6 @@ fn Checkers.exchange(edit self) {
 
 pub spec fn replies_to(job: Job, replies: [Reply]) -> Int {
   replies.count(reply => reply.job == job)
-}
-
-// Since `earlier`, no job has been lost or answered twice, no reply is for a job that wasn't given,
-// and no failure is passed off as a verdict.
-pub spec fn Checkers.gave_replies(self, replies: [Reply], earlier: Checkers) -> Bool {
-  (every job: Job { @owes(job) + replies_to(job, replies) == earlier.owes(job) })
-    and every reply in replies { is_genuine(reply) }
 }
 
 // A verdict was read from a line that had its job's id.

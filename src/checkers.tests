@@ -21,7 +21,8 @@ fn approval(index: Size) -> Text { "\{\"id\":\"r{index}\",\"approved\":true}\n" 
 fn Checkers.collect(edit self) -> List<Reply> {
   var replies = List<Reply>()
   while not @are_idle() {
-    for reply in @wait() { replies.push(reply) }
+    @wait()
+    for reply in @take_replies() { replies.push(reply) }
   }
 
   replies
@@ -116,7 +117,8 @@ fn Checkers.collect_despite(edit self, delays: [Seconds]) -> (List<Reply>, Durat
     _ = tasks.sleep(1s * (delays.get(round) else 0))
     round += 1
     before = Clock.monotonic()
-    replies = @wait()
+    @wait()
+    replies = @take_replies()
     waited += Clock.monotonic() - before
   }
 

@@ -20,23 +20,20 @@ fn Dispatcher.hand_out(edit self, edit pool: Checkers) {
   }
 }
 
-// Saves the verdicts among these replies, decides their requests and tries the failed ones again.
-fn Dispatcher.handle_replies(
-  edit self,
-  replies: [Reply],
-  edit pool: Checkers,
-  edit journal: Journal,
-  retries: Int,
-) {
-  proved require every job: Job {
-    pool.owes(job) + replies_to(job, replies) == Int(@awaits(job))
-  }
-
-  proved require @awaits_no_ruling()
+// Saves the checkers' new verdicts, decides their requests and tries the failed ones again.
+fn Dispatcher.handle_replies(edit self, edit pool: Checkers, edit journal: Journal, retries: Int) {
+  proved require @is_in_step(pool)
   claim if succeeds { @is_in_step(pool) }
   claim @keeps_decisions_of(old self)
 
   // A verdict is saved before it decides anything, so a save that fails leaves nothing to undo.
+  claim before Registry.decide(_, index, verdict) {
+    not (old @rulings).has(index)
+      and was_answered(index, verdict)
+      and was_saved(index, verdict, false)
+  }
+
+  replies = pool.take_replies()
   journal.save(replies.filter_map(reply => reply.judgment()), is_ruled: false)
 
   // Every reply is recorded before any checker is started, since a start can fail.
@@ -46,6 +43,9 @@ fn Dispatcher.handle_replies(
       pool.owes(job) + replies_to(job, replies[at..]) + to_retry.count_of(job) == Int(@awaits(job))
     }
 
+    invariant @awaits_no_ruling() and @keeps_decisions_of(old self)
+
+    prove @awaits(reply.job) and not (old @rulings).has(reply.job.index)
     if @record(reply, retries) { to_retry.push(reply.job) }
   }
 

@@ -18,9 +18,7 @@ pub fn Dispatcher.run(edit self, edit journal: Journal, options: checkers.Option
     if (old @rulings).get(index) is some(ruling) {
       verdict == ruling
     } else {
-      (last Checkers.take_replies returned replies and any reply in replies {
-        reply.job.index == index and reply.outcome == :answered(verdict)
-      }) or (old self).repeats_denial(registry, index, verdict)
+      was_answered(index, verdict) or (old self).repeats_denial(registry, index, verdict)
     }
   }
 
@@ -72,7 +70,8 @@ fn Dispatcher.dispatch(edit self, edit pool: Checkers, edit journal: Journal, re
         return
       }
 
-      @wait_for_checkers(edit pool, edit journal, retries)
+      @wait_for_checkers(edit pool)
+      @handle_replies(edit pool, edit journal, retries)
       last_wait = Clock.monotonic()
     } else if Clock.monotonic() - last_wait < head_start {
       round = @start_round()
@@ -82,40 +81,31 @@ fn Dispatcher.dispatch(edit self, edit pool: Checkers, edit journal: Journal, re
       round = @start_round()
       @hand_out(edit pool)
       @finish_round(edit journal, round)
-      if pool.time_unheard() >= poll_interval { @poll_checkers(edit pool, edit journal, retries) }
+      if pool.time_unheard() >= poll_interval {
+        pool.poll()
+        @handle_replies(edit pool, edit journal, retries)
+      }
     }
   }
 }
 
-fn Dispatcher.wait_for_checkers(
-  edit self,
-  edit pool: Checkers,
-  edit journal: Journal,
-  retries: Int,
-) {
+fn Dispatcher.wait_for_checkers(self, edit pool: Checkers) {
   // Nothing that's free to go is left waiting while there's room for it.
   proved require @maybe_known.is_empty()
     and not (pool.has_room() and @registry.schedule.stages.has(:ready))
 
-  proved require @is_in_step(pool)
-  claim if succeeds { @is_in_step(pool) }
-  claim @keeps_decisions_of(old self)
-
-  replies = pool.wait()
-  @handle_replies(replies, edit pool, edit journal, retries)
-}
-
-fn Dispatcher.poll_checkers(edit self, edit pool: Checkers, edit journal: Journal, retries: Int) {
-  proved require @is_in_step(pool)
-  claim if succeeds { @is_in_step(pool) }
-  claim @keeps_decisions_of(old self)
-
-  replies = pool.poll()
-  @handle_replies(replies, edit pool, edit journal, retries)
+  pool.wait()
 }
 
 // A claim can name this, and can't name the calls of `tasks`.
 fn is_interrupted() -> Bool { tasks.is_canceled() }
+
+// The checkers' latest replies had this verdict on this request.
+spec fn was_answered(index: Size, verdict: Decision) -> Bool {
+  last Checkers.take_replies returned replies and any reply in replies {
+    reply.job.index == index and reply.outcome == :answered(verdict)
+  }
+}
 
 // The journal's latest save succeeded, and had this verdict on this request.
 spec fn was_saved(index: Size, verdict: Decision, as_ruled: Bool) -> Bool {
