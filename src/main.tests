@@ -4,7 +4,9 @@ import io
 import json { Json }
 import sim
 import tasks
-import server/scenarios { CommandResult, read_file_bytes, run_command, start_command, write_file }
+import server/scenarios {
+  CommandResult, HostProcess, read_file_bytes, run_command, start_command, write_file,
+}
 import ./protocol { Answer, Question }
 import ./requests { Request }
 import ./samples {
@@ -94,6 +96,24 @@ fn with_requests(samples: [Sample], scene: fn()) {
 }
 
 fn lanes(options: Str = "") -> CommandResult { run_command("-u u -r r {options} checker") }
+
+fn start_lanes(options: Str) -> HostProcess { start_command("-u u -r r {options} checker") }
+
+// Starts a run, and sends it SIGTERM after `delay` unless it has ended. It has `limit` to exit.
+fn run_for(delay: Duration, options: Str, limit: Duration = 10s) -> CommandResult {
+  process = start_lanes(options)
+  scenarios.wait(delay)
+  if process.exit_code() is none { process.signal(:term) }
+  exit_code = process.wait_for_exit(limit) else panic("the run outlasted SIGTERM by {limit}")
+  CommandResult { exit_code, stdout: process.stdout(), stderr: process.stderr() }
+}
+
+// Like `run_for`, but the signal has to be what ends the run.
+fn interrupted(delay: Duration, options: Str = "", limit: Duration = 10s) -> CommandResult {
+  result = run_for(delay, options, limit)
+  expect result.exit_code == 143
+  result
+}
 
 data Report is Json {
   decisions: List<Entry>,
@@ -210,11 +230,17 @@ table Try | quirk: Quirk {
   hang    | :sleeps(1h)
   crash   | :crashes
   babble  | :babbles
+  ramble  | :rambles
   quit    | :quits_afterward
 }
 
+// Each request has a first and a second try.
 type Batch = List<(Sample, Try, Try)> where it.size <= 12
+
 type PoolSize = Int where 1 <= it <= 4
+
+// How many requests arrive in a day.
+type Arrivals = Int where 1 <= it <= 4
 
 test "whatever the checkers do, the report matches one at a time" (batch: Batch, size: PoolSize)
     with scenarios, Lab = LabState {} {
@@ -223,46 +249,33 @@ test "whatever the checkers do, the report matches one at a time" (batch: Batch,
   }
 
   samples = batch.map(item => item.0)
-  var seats: Seats = []
-  approvals = one_at_a_time(edit seats, to_requests(samples))
   with_requests(samples, () => {
     // Besides its own two failures, a request may meet a checker that's on its way out.
-    result = lanes("-j {size} --timeout 10s --retries 3")
-    expect result.exit_code == 0
-    expect report_of(result).outcomes()
-      == approvals.map(yes => if yes { "approved" } else { "denied" }).join(", ")
-    for class in Class.all {
-      expect report_of(result).rosters[class.name] == roster_in(seats, class.name)
-    }
+    expect_one_at_a_time(lanes("-j {size} --timeout 10s --retries 3"), samples, Map())
   })
 }
 
-// Whether a request gets an answer, or else how its first try fails.
-table Fate | quirk: Quirk {
-  quick    | :sleeps(1ms)
-  slow     | :sleeps(5s)
-  crash    | :crashes
-  ramble   | :rambles
-}
+// A try that ends with no timeout, and can't cost the next request a try.
+type IsolatedTry = Try where it is not :hang | :quit
 
-type Fates = List<(Sample, Fate)> where it.size <= 12
+type OneTryBatch = List<(Sample, IsolatedTry)> where it.size <= 12
 
 test "giving up holds back just what's behind, and a second run finishes the job" (
-  batch: Fates,
+  batch: OneTryBatch,
   size: PoolSize,
 ) with scenarios, Lab = LabState {} {
   samples = batch.map(item => item.0)
   requests = to_requests(samples)
   var seats: Seats = [], left = List<Request>(), held = List<Text>()
   outcomes = one_at_a_time(edit seats, requests).map(yes => if yes { "approved" } else { "denied" })
-  for index, (_, fate) in batch {
+  for index, (_, attempt) in batch {
     request = requests[index]
     if left.any(earlier => share_something(earlier, request)) {
       held.push(request.id)
       left.push(request)
     } else {
-      Lab.plan(request.id, fate.quirk)
-      if fate is :crash | :ramble { left.push(request) }
+      Lab.plan(request.id, attempt.quirk)
+      if attempt is :crash | :babble | :ramble { left.push(request) }
     }
   }
 
@@ -294,11 +307,7 @@ test "giving up holds back just what's behind, and a second run finishes the job
 test "a signal stops the run, and what was decided is reported" with scenarios, Lab = LabState {} {
   Lab.plan("1", :sleeps(1h))
   with_requests(last_seat, () => {
-    process = start_command("-u u -r r checker")
-    scenarios.wait(1m)
-    process.signal(:term)
-    expect process.wait_for_exit(10s) == 143
-    report = report_of(CommandResult { stdout: process.stdout() })
+    report = report_of(interrupted(1m))
     expect report.outcomes() == "approved, the run stopped early, held behind 1, approved"
     expect report.rosters["art"] == ["ann"]
   })
@@ -324,11 +333,8 @@ test "a check that a signal cuts short has still caused waiting" with scenarios,
   sim.set_max_delay(0ms)
   Lab.plan("0", :sleeps(1h))
   with_requests(last_seat, () => {
-    process = start_command("-u u -r r checker")
-    scenarios.wait(1m)
-    process.signal(:term)
-    expect process.wait_for_exit(10s) == 143
-    expect process.stdout().contains(`{"class":"art","waiting_ms":120000,"requests_held":2}`)
+    output = interrupted(1m).stdout
+    expect output.contains(`{"class":"art","waiting_ms":120000,"requests_held":2}`)
   })
 }
 
@@ -346,13 +352,9 @@ test "however far a run gets, the bottlenecks add up the waiting that the checke
 
   samples = batch.map(item => item.0)
   with_requests(samples, () => {
-    process = start_command("-u u -r r -j {size} --timeout 10s --retries 3 checker")
-    scenarios.wait(1s * seconds + 500ms)
-    stopped = Clock.monotonic()
-    if process.exit_code() is none { process.signal(:term) }
-    expect process.wait_for_exit(10s) is not none
-
-    listed = report_of(CommandResult { stdout: process.stdout() }).bottlenecks
+    delay = 1s * seconds + 500ms
+    stopped = Clock.monotonic() + delay
+    listed = report_of(run_for(delay, "-j {size} --timeout 10s --retries 3")).bottlenecks
     for class in Class.all {
       queue = to_requests(samples)
         .filter(request => { request.add == class.name or request.drop == class.name })
@@ -505,11 +507,7 @@ test "a ruling waits for its turn, but not for a checker" with scenarios, Lab = 
   ]
   with_requests(samples, () => {
     write_rulings(Map.of_pairs([("2", true), ("3", true), ("4", false)]))
-    process = start_command("-u u -r r -j 1 --rulings rulings checker")
-    scenarios.wait(1m)
-    process.signal(:term)
-    expect process.wait_for_exit(10s) == 143
-    report = report_of(CommandResult { stdout: process.stdout() })
+    report = report_of(interrupted(1m, "-j 1 --rulings rulings"))
     expect report.outcomes() == "approved, the run stopped early, held behind 1, approved, denied"
     expect report.decisions.map(entry => entry.ruled) == [false, false, false, true, true]
   })
@@ -662,7 +660,7 @@ test "a journal is refused while another run has it, and not once that's killed"
     with scenarios, Lab = LabState {} {
   Lab.plan("1", :sleeps(1h))
   with_requests(last_seat, () => {
-    first = start_command("-u u -r r --journal j checker")
+    first = start_lanes("--journal j")
     scenarios.wait(1m)
     expect_refusal("j: another run is using it")
     first.signal(:kill)
@@ -679,7 +677,7 @@ test "a save that fails stops the run, and only what was saved is reported"
   Lab.plan("1", :sleeps(2m))
   Lab.plan("3", :sleeps(1h))
   with_requests(last_seat, () => {
-    process = start_command("-u u -r r --journal j checker")
+    process = start_lanes("--journal j")
     scenarios.wait(1m)
     scenarios.set_disk_fault(each(:full, :error))
     expect process.wait_for_exit(2m) == 3 and not Lab.events().has("ask 2")
@@ -767,7 +765,7 @@ test "a save that a killed run didn't sync is synced before the next reports it"
 type Stop = sigterm | sigkill | power_cut | full_disk
 
 // Each day some more requests arrive, and a run is stopped after some time.
-type Days = List<(PoolSize, Stop, Seconds)> where it.size <= 4
+type Days = List<(Arrivals, Stop, Seconds)> where it.size <= 4
 
 test "any series of stopped and resumed runs ends as one at a time does" (
   batch: RuledBatch,
@@ -785,7 +783,7 @@ test "any series of stopped and resumed runs ends as one at a time does" (
       write_file("r", request_lines(samples.first_items(count)))
       write_rulings(rulings_in(batch.first_items(count)))
       seen = Lab.events().size
-      process = start_command("-u u -r r --journal j --retries 0 {options} checker")
+      process = start_lanes("--journal j --retries 0 {options}")
       scenarios.wait(1ms * seconds * seconds * seconds)
       if process.exit_code() is none {
         match stop {
@@ -900,11 +898,7 @@ test "a repeat waits for its turn, but not for a checker" with scenarios, Lab = 
     :add(:cy, :art),
   ]
   with_requests(full_art + samples, () => {
-    process = start_command("-u u -r r -j 1 --reuse-denials checker")
-    scenarios.wait(1m)
-    process.signal(:term)
-    expect process.wait_for_exit(10s) == 143
-    expect report_of(CommandResult { stdout: process.stdout() }).outcomes()
+    expect report_of(interrupted(1m, "-j 1 --reuse-denials")).outcomes()
       == "approved, approved, denied, denied, "
         + "the run stopped early, held behind 4, held behind 5, held behind 6"
   })
@@ -960,7 +954,7 @@ test "reusing denials matches one at a time, and spares just the repeats on the 
 }
 
 // Each day some more requests arrive, and there's a run with or without the option.
-type ReusingDays = List<(PoolSize, Bool)> where it.size <= 5
+type ReusingDays = List<(Arrivals, Bool)> where it.size <= 5
 
 test "a saved denial is reused, and a reused one stays, through any series of runs" (
   steps: Steps,
@@ -1075,13 +1069,8 @@ test "no chain that needs no checker holds up another, an unrelated request or a
   with_requests(samples, () => {
     write_rulings(rulings)
     options = "-j {size} --timeout 25ms --journal j --rulings rulings --reuse-denials"
-    process = start_command("-u u -r r {options} checker")
-    scenarios.wait(600ms)
-    process.signal(:term)
-    expect process.wait_for_exit(100ms) == 143
-
-    is_decided = report_of(CommandResult { stdout: process.stdout() }).decisions
-      .map(entry => entry.outcome != "undecided")
+    report = report_of(interrupted(600ms, options, limit: 100ms))
+    is_decided = report.decisions.map(entry => entry.outcome != "undecided")
     expect not is_decided.last_items(unrelated.size).has(false)
     for start in chain_starts {
       expect is_decided[start + 100] and not is_decided[start + chain_size - 1]
