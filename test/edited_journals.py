@@ -1,20 +1,8 @@
 #!/usr/bin/env python3
 """A journal that has been edited is refused and left alone, and one that a crash tore is resumed."""
-import os
-import subprocess
-import sys
 from pathlib import Path
 
-# This denies an add to a full class, and crashes on the ids in its arguments.
-CHECKER = """
-import json, sys
-for line in sys.stdin:
-    q = json.loads(line)
-    if q["id"] in sys.argv[1:]:
-        sys.exit(1)
-    full = len(q["add"]["roster"]) >= q["add"]["facts"]["seats"]
-    print(json.dumps({"id": q["id"], "approved": not full, "reason": "full" if full else None}), flush=True)
-"""
+from helpers import command, run, seat_checker
 
 UNIVERSITY = """\
 {"students":{"ann":{},"cy":{},"di":{}},"classes":{"art":{"seats":1},"bio":{"seats":2}},"rosters":{"art":["ann"]}}
@@ -58,9 +46,7 @@ REPORT = """\
 
 def resume(journal, *crashing_ids):
     Path("j").write_bytes(journal.encode())
-    options = "-u u -r r --journal j --top 0".split()
-    command = [os.environ["PROGRAM"], *options, sys.executable, "-c", CHECKER, *crashing_ids]
-    return subprocess.run(command, capture_output=True, text=True, timeout=60)
+    return run(command("--journal", "j", "--top", "0", *seat_checker(*crashing_ids)))
 
 
 def edited(kept_lines, change):

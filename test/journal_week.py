@@ -5,22 +5,11 @@ import json
 import os
 import resource
 import signal
-import subprocess
-import sys
-import time
 from pathlib import Path
 
-# This denies an add to a full class. It crashes on bad facts, and on the ids in its arguments.
-CHECKER = """
-import json, sys
-for line in sys.stdin:
-    q = json.loads(line)
-    if q["student"]["facts"].get("bad") or q["id"] in sys.argv[1:]:
-        sys.exit(1)
-    add = q.get("add")
-    full = bool(add) and len(add["roster"]) >= add["facts"]["seats"]
-    print(json.dumps({"id": q["id"], "approved": not full, "reason": "full" if full else None}), flush=True)
-"""
+from helpers import (
+    carry_over, command, expect, run, running, seat_checker, wait_for_file, write_lines,
+)
 
 MONDAY = [
     {"id": "r1", "student": "ann", "drop": "art", "add": "bio"},
@@ -41,7 +30,7 @@ MONDAY_REPORT = """\
   "decisions": [
     {"id":"r1","outcome":"approved"},
     {"id":"r2","outcome":"approved"},
-    {"id":"r3","outcome":"denied","reason":"full"},
+    {"id":"r3","outcome":"denied","reason":"art is full"},
     {"id":"r4","outcome":"undecided","reason":"the checker exited with code 1"},
     {"id":"r5","outcome":"undecided","reason":"held behind r4"},
     {"id":"r6","outcome":"approved"}
@@ -60,7 +49,7 @@ TUESDAY_REPORT = """\
   "decisions": [
     {"id":"r1","outcome":"approved"},
     {"id":"r2","outcome":"approved"},
-    {"id":"r3","outcome":"denied","reason":"full"},
+    {"id":"r3","outcome":"denied","reason":"art is full"},
     {"id":"r4","outcome":"undecided","reason":"the checker exited with code 1"},
     {"id":"r5","outcome":"undecided","reason":"held behind r4"},
     {"id":"r6","outcome":"approved"},
@@ -81,12 +70,12 @@ FINAL_REPORT = """\
   "decisions": [
     {"id":"r1","outcome":"approved"},
     {"id":"r2","outcome":"approved"},
-    {"id":"r3","outcome":"denied","reason":"full"},
+    {"id":"r3","outcome":"denied","reason":"art is full"},
     {"id":"r4","outcome":"approved"},
     {"id":"r5","outcome":"approved","reason":"dean's consent","ruled":true},
     {"id":"r6","outcome":"approved"},
     {"id":"r7","outcome":"approved"},
-    {"id":"r8","outcome":"denied","reason":"full"}
+    {"id":"r8","outcome":"denied","reason":"law is full"}
   ],
   "rosters": {
     "art":["bo"],
@@ -126,38 +115,27 @@ def university(bio_seats=2, **students):
     }
 
 
-def checker(*crashing_ids):
-    return [sys.executable, "-c", CHECKER, *crashing_ids]
-
-
-def command(facts, requests, rest, journal="j", rulings=None):
-    words = [os.environ["PROGRAM"], "--top", "0"] + (["--journal", journal] if journal else [])
-    for name, values in {"university": [facts], "requests": requests, "rulings": rulings}.items():
-        if values is not None:
-            Path(name).write_text("".join(json.dumps(value) + "\n" for value in values))
-            words += [f"--{name}", name]
-    return words + rest
-
-
-def run(words, **options):
-    return subprocess.run(words, capture_output=True, text=True, timeout=60, **options)
-
-
-def expect(code, report, words):
-    result = run(words)
-    assert (result.returncode, result.stdout) == (code, report), result
+def prepare(facts, requests, rest, journal="j", rulings=None):
+    """Writes the inputs, and returns the command that reads them."""
+    write_lines("u", [facts])
+    write_lines("r", requests)
+    options = ["--journal", journal] if journal else []
+    if rulings is not None:
+        write_lines("rulings", rulings)
+        options += ["--rulings", "rulings"]
+    return command("--top", "0", *options, *rest)
 
 
 def expect_refusal(text, facts, requests, journal="j", rulings=None):
     before = Path(journal).read_bytes()
-    result = run(command(facts, requests, ["touch", "started"], journal, rulings))
+    result = run(prepare(facts, requests, ["touch", "started"], journal, rulings))
     assert (result.returncode, result.stdout) == (2, "") and text in result.stderr, result
     assert Path(journal).read_bytes() == before and not os.path.exists("started")
 
 
 def check_week():
-    expect(1, MONDAY_REPORT, command(university(), MONDAY, checker()))
-    expect(1, TUESDAY_REPORT, command(university(), TUESDAY, checker("r1", "r2", "r3", "r6")))
+    expect(1, MONDAY_REPORT, prepare(university(), MONDAY, seat_checker()))
+    expect(1, TUESDAY_REPORT, prepare(university(), TUESDAY, seat_checker("r1", "r2", "r3", "r6")))
 
     slipped = TUESDAY[:5] + [{"id": "x1", "student": "di", "add": "bio"}] + TUESDAY[5:]
     expect_refusal('"r1"', university(bio_seats=3), TUESDAY)
@@ -165,10 +143,10 @@ def check_week():
     expect_refusal('"r3"', university(), TUESDAY, rulings=[{"id": "r3", "approved": True}])
 
     mended = university(di={}, ed={})
-    picky = checker("r1", "r2", "r3", "r5", "r6", "r7")
-    expect(0, FINAL_REPORT, command(mended, TUESDAY, picky, rulings=[CONSENT]))
-    expect(0, FINAL_REPORT, command(mended, TUESDAY, ["./no-such-checker"]))
-    expect(0, FINAL_REPORT, command(mended, TUESDAY, ["./no-such-checker"], rulings=[CONSENT]))
+    picky = seat_checker("r1", "r2", "r3", "r5", "r6", "r7")
+    expect(0, FINAL_REPORT, prepare(mended, TUESDAY, picky, rulings=[CONSENT]))
+    expect(0, FINAL_REPORT, prepare(mended, TUESDAY, ["./no-such-checker"]))
+    expect(0, FINAL_REPORT, prepare(mended, TUESDAY, ["./no-such-checker"], rulings=[CONSENT]))
 
 
 def check_rulings_alone():
@@ -178,24 +156,24 @@ def check_rulings_alone():
         {"id": "r5", "approved": True},
         {"id": "r2", "approved": False},
     ]
-    expect(1, RULED_REPORT, command(university(), requests, checker("r2", "r9"), None, rulings))
+    picky = seat_checker("r2", "r9")
+    expect(1, RULED_REPORT, prepare(university(), requests, picky, None, rulings))
 
 
 def check_new_journal():
     """This is how README.md says to raise a class's seats."""
     rulings = [{"id": "r1", "approved": True}, CONSENT]
-    assert run(command(university(), TUESDAY, checker(), "old", rulings)).returncode == 1
-    report = run(command(university(), TUESDAY, ["--retries", "0", "false"], "old")).stdout
+    assert run(prepare(university(), TUESDAY, seat_checker(), "old", rulings)).returncode == 1
+    report = run(prepare(university(), TUESDAY, ["--retries", "0", "false"], "old")).stdout
     Path("report").write_text(report)
-    script = Path(__file__).parent / "../example/carry_over.py"
-    inputs = ["report", "university", "requests", "rulings"]
-    subprocess.run([sys.executable, script, "next", *inputs], check=True)
+    carry_over("next", "report", "u", "r", "rulings")
 
     facts = json.loads(Path("next/university.json").read_text())
     facts["classes"]["law"]["seats"], facts["students"]["di"] = 3, {}
     Path("next/university.json").write_text(json.dumps(facts))
-    options = "-u university.json -r requests.jsonl --rulings rulings.jsonl --journal j".split()
-    result = json.loads(run([os.environ["PROGRAM"], *options, *checker()], cwd="next").stdout)
+    inputs = {"university": "university.json", "requests": "requests.jsonl"}
+    words = command("--rulings", "rulings.jsonl", "--journal", "j", *seat_checker(), **inputs)
+    result = json.loads(run(words, cwd="next").stdout)
     assert [entry["id"] for entry in result["decisions"]] == ["r4", "r5", "r8"], result
     assert result["rosters"] == {"art": ["bo"], "bio": ["ann"], "law": ["ann", "bo", "di"]}
 
@@ -203,34 +181,30 @@ def check_new_journal():
 def check_lock():
     """The checker, and what cleans up after it, are frozen so that they outlive the killed run."""
     hanging = ["sh", "-c", "echo $$ $PPID > pids.new; mv pids.new pids; exec sleep 60"]
-    first = subprocess.Popen(command(university(), MONDAY, ["-j", "1", *hanging], "locked"))
-    while not os.path.exists("pids"):
-        assert first.poll() is None
-        time.sleep(0.02)
-
-    survivors = {int(pid) for pid in Path("pids").read_text().split()} - {first.pid}
-    try:
-        expect_refusal("another run", university(), MONDAY, "locked")
-        for pid in survivors:
-            os.kill(pid, signal.SIGSTOP)
-        first.kill()
-        first.wait()
-        expect(1, MONDAY_REPORT, command(university(), MONDAY, checker(), "locked"))
-    finally:
-        first.kill()
-        for pid in survivors:
-            with contextlib.suppress(ProcessLookupError):
-                os.kill(pid, signal.SIGKILL)
+    with running(prepare(university(), MONDAY, ["-j", "1", *hanging], "locked")) as first:
+        wait_for_file(first, "pids")
+        survivors = {int(pid) for pid in Path("pids").read_text().split()} - {first.pid}
+        try:
+            expect_refusal("another run", university(), MONDAY, "locked")
+            for pid in survivors:
+                os.kill(pid, signal.SIGSTOP)
+            first.kill()
+            first.wait()
+            expect(1, MONDAY_REPORT, prepare(university(), MONDAY, seat_checker(), "locked"))
+        finally:
+            for pid in survivors:
+                with contextlib.suppress(ProcessLookupError):
+                    os.kill(pid, signal.SIGKILL)
 
 
 def check_failed_save(room):
     """What's reported after a failed save is just what the journal has."""
     journal, mended = f"small-{room}", university(di={})
-    words = command(mended, MONDAY, checker(), journal)
+    words = prepare(mended, MONDAY, seat_checker(), journal)
     failed = run(words, preexec_fn=lambda: resource.setrlimit(resource.RLIMIT_FSIZE, (room, room)))
     assert failed.returncode == 3 and f"can't save to {journal}" in failed.stderr, failed
-    expect(1, failed.stdout, command(mended, MONDAY, ["./no-such-checker"], journal))
-    expect(0, run(command(mended, MONDAY, checker(), None)).stdout, words)
+    expect(1, failed.stdout, prepare(mended, MONDAY, ["./no-such-checker"], journal))
+    expect(0, run(prepare(mended, MONDAY, seat_checker(), None)).stdout, words)
 
 
 check_week()

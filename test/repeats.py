@@ -1,30 +1,15 @@
 #!/usr/bin/env python3
 """Tries --reuse-denials with real checkers and journals, on a few requests and then on many."""
 import json
-import os
 import random
 import signal
-import subprocess
-import sys
 import time
 from pathlib import Path
 
-# This denies a student with a hold, and an add to a full class. It logs the ids that it's asked
-# about, and crashes on those in its arguments.
-CHECKER = """
-import json, sys
-log = open("asked", "a", buffering=1)
-for line in sys.stdin:
-    q = json.loads(line)
-    log.write(q["id"] + "\\n")
-    if q["id"] in sys.argv[1:]:
-        sys.exit(1)
-    add, drop = q.get("add"), q.get("drop")
-    approved, reason = not q["student"]["facts"].get("hold"), None
-    if approved and add and len(add["roster"]) >= add["facts"]["seats"]:
-        approved, reason = False, add["name"] + " is full" + (", so stay in " + drop["name"] if drop else "")
-    print(json.dumps({"id": q["id"], "approved": approved, "reason": reason}), flush=True)
-"""
+from helpers import (
+    APPROVED, add, command, denied, expect, numbered, report_text, run, running, seat_checker,
+    undecided, wait_until, write_lines,
+)
 
 UNIVERSITY = {
     "students": {"ann": {}, "bo": {}, "cy": {}, "di": {}, "ed": {"hold": True}},
@@ -33,71 +18,30 @@ UNIVERSITY = {
 }
 
 REUSE = "--reuse-denials"
-APPROVED = {"outcome": "approved"}
-CRASHED = {"outcome": "undecided", "reason": "the checker exited with code 1"}
-
-
-def denied(reason):
-    return {"outcome": "denied", "reason": reason}
-
-
+CRASHED = undecided("the checker exited with code 1")
 FULL = denied("art is full")
 
 
-def add(student, name, **rest):
-    return {"student": student, "add": name, **rest}
-
-
-def numbered(items):
-    return [{"id": f"r{number}", **item} for number, item in enumerate(items, 1)]
-
-
-def write_lines(name, values):
-    Path(name).write_text("".join(json.dumps(value) + "\n" for value in values))
-
-
-def checker(*crashing_ids):
-    return [sys.executable, "-c", CHECKER, *crashing_ids]
-
-
-def command(requests, words, university):
+def prepare(requests, words, university=UNIVERSITY):
+    """Writes the inputs, and returns the command that reads them."""
     write_lines("u", [university])
     write_lines("r", numbered(requests))
     write_lines("asked", [])
-    return [os.environ["PROGRAM"], "-u", "u", "-r", "r", "--top", "0", *words]
-
-
-def run(requests, words, university=UNIVERSITY):
-    result = subprocess.run(command(requests, words, university), capture_output=True, text=True)
-    return result.returncode, result.stdout
+    return command("--top", "0", *words)
 
 
 def report(decisions, **changed):
     """The whole output. `changed` has the rosters that aren't as they began."""
-    def compact(value):
-        return json.dumps(value, separators=(",", ":"))
-
-    rosters = {"art": ["ann"], "bio": [], "gym": [], "law": ["cy"], **changed}
-    entries = ",\n    ".join(compact(entry) for entry in numbered(decisions))
-    classes = ",\n    ".join(f'"{name}":{compact(roster)}' for name, roster in rosters.items())
-    return (
-        f'{{\n  "decisions": [\n    {entries}\n  ],\n'
-        f'  "rosters": {{\n    {classes}\n  }},\n  "bottlenecks": []\n}}\n'
-    )
-
-
-def expect(code, output, requests, words):
-    actual = run(requests, words)
-    assert actual == (code, output), actual
+    return report_text(decisions, {"art": ["ann"], "bio": [], "gym": [], "law": ["cy"], **changed})
 
 
 def check_repeats():
     bo, ed, held = add("bo", "art"), add("ed", "gym"), {"outcome": "denied"}
     requests = [bo, bo, add("cy", "art"), add("di", "bio"), bo, ed, ed]
     spared = report([FULL, FULL, FULL, APPROVED, FULL, held, held], bio=["di"])
-    expect(0, spared, requests, [REUSE, *checker("r2", "r5", "r7")])
+    expect(0, spared, prepare(requests, [REUSE, *seat_checker("r2", "r5", "r7")]))
     asked = report([FULL, FULL, FULL, APPROVED, CRASHED, held, CRASHED], bio=["di"])
-    expect(1, asked, requests, checker("r5", "r7"))
+    expect(1, asked, prepare(requests, seat_checker("r5", "r7")))
 
 
 def check_swaps_and_approvals():
@@ -105,7 +49,7 @@ def check_swaps_and_approvals():
     requests = [add("cy", "art"), swap, swap, add("cy", "art", drop=None), di, di, add("bo", "art")]
     stay = denied("art is full, so stay in law")
     output = report([FULL, stay, stay, FULL, APPROVED, CRASHED, CRASHED], bio=["di"])
-    expect(1, output, requests, [REUSE, *checker("r3", "r4", "r6", "r7")])
+    expect(1, output, prepare(requests, [REUSE, *seat_checker("r3", "r4", "r6", "r7")]))
 
 
 def check_rulings():
@@ -122,22 +66,22 @@ def check_rulings():
         denied("the student isn't in the class to drop"),
         CRASHED,
     ]
-    words = ["--rulings", "rulings", REUSE, *checker("r2", "r3", "r6")]
-    expect(1, report(decisions, art=["ann", "bo"]), [bo, bo, di, di, ann, ann], words)
+    words = ["--rulings", "rulings", REUSE, *seat_checker("r2", "r3", "r6")]
+    expect(1, report(decisions, art=["ann", "bo"]), prepare([bo, bo, di, di, ann, ann], words))
 
 
 def check_journal():
     bo, cy, journal = add("bo", "art"), add("cy", "art"), ["--journal", "week"]
     monday = [bo, cy, bo, add("di", "bio")]
-    held = {"outcome": "undecided", "reason": "held behind r2"}
+    held = undecided("held behind r2")
     stuck = report([FULL, CRASHED, held, APPROVED], bio=["di"])
-    expect(1, stuck, monday, [*journal, REUSE, *checker("r2", "r3")])
+    expect(1, stuck, prepare(monday, [*journal, REUSE, *seat_checker("r2", "r3")]))
     done = report([FULL, FULL, FULL, APPROVED], bio=["di"])
-    expect(0, done, monday, [*journal, REUSE, *checker("r1", "r3", "r4")])
+    expect(0, done, prepare(monday, [*journal, REUSE, *seat_checker("r1", "r3", "r4")]))
 
     final = report([FULL, FULL, FULL, APPROVED, FULL, FULL], bio=["di"])
-    expect(0, final, monday + [cy, bo], [*journal, REUSE, "./no-such-checker"])
-    expect(0, final, monday + [cy, bo], [*journal, "./no-such-checker"])
+    expect(0, final, prepare(monday + [cy, bo], [*journal, REUSE, "./no-such-checker"]))
+    expect(0, final, prepare(monday + [cy, bo], [*journal, "./no-such-checker"]))
 
 
 def check_many():
@@ -157,11 +101,11 @@ def check_many():
         else:
             requests.append(earlier if rng.random() < 0.7 else add(student, name))
 
-    plain = run(requests, checker(), university)
-    assert plain[0] == 0
-    assert run(requests, [REUSE, "--journal", "many", *checker()], university) == plain
+    plain, journal = run(prepare(requests, seat_checker(), university)), ["--journal", "many"]
+    assert plain.returncode == 0
+    expect(0, plain.stdout, prepare(requests, [REUSE, *journal, *seat_checker()], university))
     assert len(Path("asked").read_text().split()) < 20_000
-    assert run(requests, ["--journal", "many", "./no-such-checker"], university) == plain
+    expect(0, plain.stdout, prepare(requests, [*journal, "./no-such-checker"], university))
 
 
 def check_signal():
@@ -172,15 +116,11 @@ def check_signal():
         "classes": {"art": {"seats": 1}},
         "rosters": {"art": students},
     }
-    words = command([add("bo", "art")] * 50_000, [REUSE, *checker()], university)
-    process = subprocess.Popen(words, stdout=subprocess.PIPE)
-    while not Path("asked").read_text():
-        assert process.poll() is None
-        time.sleep(0.02)
-
-    time.sleep(0.5)
-    process.terminate()
-    decisions = json.loads(process.communicate()[0])["decisions"]
+    with running(prepare([add("bo", "art")] * 50_000, [REUSE, *seat_checker()], university)) as process:
+        wait_until(process, Path("asked").read_text, "a checker was asked")
+        time.sleep(0.5)
+        process.terminate()
+        decisions = json.loads(process.communicate()[0])["decisions"]
     assert process.returncode == -signal.SIGTERM and decisions[-1]["outcome"] == "undecided"
 
 
