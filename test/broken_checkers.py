@@ -2,10 +2,10 @@
 """Checkers that answer one request and then break down, in ways that only real pipes show. With no
 --timeout, each run has to end, in little memory, with a report that keeps the first decision."""
 import json
-import os
 import resource
-import subprocess
 from concurrent.futures import ThreadPoolExecutor
+
+from helpers import APPROVED, add, command, numbered, run, undecided, write_lines
 
 APPROVAL = """echo '{"id": "r1", "approved": true}'"""
 APPROVE_FIRST = f"read -r line; {APPROVAL}"
@@ -30,25 +30,18 @@ CASES = [
 
 def check(case):
     script, problem = case
-    command = [os.environ["PROGRAM"], "-u", "u", "-r", "r", "--retries", "0", "sh", "-c", script]
-    run = subprocess.run(command, capture_output=True, text=True, timeout=30)
-    assert run.returncode == 1, (script, run)
+    result = run(command("--retries", "0", "sh", "-c", script), timeout=30)
+    assert result.returncode == 1, result
 
-    report = json.loads(run.stdout)
-    assert report["decisions"] == [
-        {"id": "r1", "outcome": "approved"},
-        {"id": "r2", "outcome": "undecided", "reason": f"the checker {problem}"},
-        {"id": "r3", "outcome": "undecided", "reason": "held behind r2"},
-    ], (script, run)
-    assert report["rosters"] == {"art": ["ann"]}, (script, run)
+    report = json.loads(result.stdout)
+    decisions = [APPROVED, undecided(f"the checker {problem}"), undecided("held behind r2")]
+    assert report["decisions"] == numbered(decisions), result
+    assert report["rosters"] == {"art": ["ann"]}, result
 
 
 students = ["ann", "bo", "cy"]
-with open("u", "w") as file:
-    json.dump({"students": dict.fromkeys(students), "classes": {"art": None}}, file)
-with open("r", "w") as file:
-    for n, student in enumerate(students, 1):
-        print(json.dumps({"id": f"r{n}", "student": student, "add": "art"}), file=file)
+write_lines("u", [{"students": dict.fromkeys(students), "classes": {"art": None}}])
+write_lines("r", numbered(add(student, "art") for student in students))
 
 with ThreadPoolExecutor(len(CASES)) as pool:
     list(pool.map(check, CASES))

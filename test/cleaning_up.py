@@ -1,13 +1,9 @@
 #!/usr/bin/env python3
 """A checker that's stopped gets SIGTERM and time to clean up, whatever its question's size."""
-import json
 import os
-import signal
-import subprocess
-import tempfile
-import time
 from concurrent.futures import ThreadPoolExecutor
-from pathlib import Path
+
+from helpers import add, command, new_folder, numbered, run, running, wait_for_file, write_lines
 
 APPROVE = """echo '{"id":"r1","approved":true}'"""
 
@@ -30,40 +26,38 @@ STOPS = [
 ]
 
 
-def start(size, options, script, terminal=None):
-    folder = Path(tempfile.mkdtemp(dir="."))
-    (folder / "u").write_text(json.dumps({"students": {"s": 0}, "classes": {"c": "x" * size}}))
-    (folder / "r").write_text('{"id":"r1","student":"s","add":"c"}')
-    command = [os.environ["PROGRAM"], "-u", "u", "-r", "r", *options, "sh", "-c", script]
-    if terminal:
-        command = ["setsid", "--ctty", *command]
-    run = subprocess.Popen(command, cwd=folder, stdin=terminal, stdout=subprocess.PIPE, text=True)
-    return folder, run
+def folder_with_question(size):
+    folder = new_folder()
+    write_lines(folder / "u", [{"students": {"s": 0}, "classes": {"c": "x" * size}}])
+    write_lines(folder / "r", numbered([add("s", "c")]))
+    return folder
 
 
 def check_retry(size):
     """The second try only gets the lock if the first, which hangs, has freed it."""
-    folder, run = start(size, ["--timeout", "2s"], f"""
+    script = f"""
         mkdir lock || exit 1
         trap 'rmdir lock; exit' TERM
         if mkdir first; then sleep 60 & wait; fi
         read -r line; {APPROVE}; rmdir lock
-    """)
-    report = run.communicate(timeout=30)[0]
-    assert run.returncode == 0 and not (folder / "lock").exists(), (size, report)
+    """
+    folder = folder_with_question(size)
+    result = run(command("--timeout", "2s", "sh", "-c", script), cwd=folder, timeout=30)
+    assert result.returncode == 0 and not (folder / "lock").exists(), (size, result)
 
 
 def check_stop(size, stop):
     action, options, signal_at, outcome = stop
+    folder = folder_with_question(size)
     _, terminal = os.openpty()
-    script = f"{CLEAN_UP}; {action}; {HANG}"
-    folder, run = start(size, ["--retries", "0", *options], script, terminal)
-    if signal_at:
-        while not (folder / signal_at).exists() and run.poll() is None:
-            time.sleep(0.02)
-        run.send_signal(signal.SIGTERM)
+    words = command("--retries", "0", *options, "sh", "-c", f"{CLEAN_UP}; {action}; {HANG}")
+    with running(["setsid", "--ctty", *words], cwd=folder, stdin=terminal) as process:
+        if signal_at:
+            wait_for_file(process, folder / signal_at)
+            process.terminate()
+        report = process.communicate(timeout=30)[0]
 
-    report, log = run.communicate(timeout=30)[0], folder / "log"
+    log = folder / "log"
     assert outcome in report, (size, stop, report)
     assert log.exists() and log.read_text() == "term\nclean\n", (size, stop)
 

@@ -6,12 +6,14 @@ import hashlib
 import json
 import os
 import random
-import subprocess
 import sys
-import time
+from pathlib import Path
+
+from helpers import command, run, running, wait_until, write_lines
 
 STUDENTS, CLASSES, REQUESTS = 10_000, 800, 50_000
 CHECKERS = 8
+CHECKER = [sys.executable, os.path.abspath(__file__), "checker"]
 
 
 def judge(question):
@@ -94,24 +96,21 @@ def in_order(rosters):
     return {name: sorted(roster) for name, roster in rosters.items()}
 
 
-def check_resuming(options, checker, decisions, rosters):
-    command = [os.environ["PROGRAM"], *options, "--journal", "j"]
+def check_resuming(decisions, rosters):
+    words = command("-j", str(CHECKERS), "--journal", "j")
     saved = set()
     for asked_bytes in [1, 1_000, 100_000, None]:
-        with open("asked", "w+") as log:
-            run = subprocess.Popen(command + checker, stdout=subprocess.PIPE)
+        with open("asked", "w+") as log, running(words + CHECKER) as process:
             if asked_bytes:
-                while os.path.getsize("asked") < asked_bytes:
-                    assert run.poll() is None, run.returncode
-                    time.sleep(0.01)
-                run.kill()
-            run.communicate()
+                wait_until(process, lambda: os.path.getsize("asked") >= asked_bytes, "its kill")
+                process.kill()
+            process.communicate()
             asked = set(log.read().split())
         os.remove("asked")
-        assert run.returncode == (-9 if asked_bytes else 0) and not asked & saved
+        assert process.returncode == (-9 if asked_bytes else 0) and not asked & saved
 
         # With no checker, a run reports just what's saved.
-        report = json.loads(subprocess.run(command + ["./missing"], capture_output=True).stdout)
+        report = json.loads(run(words + ["./missing"]).stdout)
         decided = [entry for entry in report["decisions"] if entry["outcome"] != "undecided"]
         assert all(entry == decisions[int(entry["id"][1:])] for entry in decided)
         assert saved <= {entry["id"] for entry in decided}
@@ -123,26 +122,21 @@ def check_resuming(options, checker, decisions, rosters):
 
 def main():
     university, requests, decisions, rosters = make_week()
-    with open("u", "w") as file:
-        json.dump(university, file, indent=2)
-    with open("r", "w") as file:
-        file.writelines(json.dumps(request) + "\n" for request in requests)
+    Path("u").write_text(json.dumps(university, indent=2))
+    write_lines("r", requests)
 
-    checker = [sys.executable, os.path.abspath(__file__), "checker"]
-    options = ["-u", "u", "-r", "r", "-j", str(CHECKERS)]
-    command = [os.environ["PROGRAM"], *options, *checker]
-    run = subprocess.run(command, capture_output=True, text=True)
-    assert run.returncode == 0, run.stderr
-    assert run.stderr.count("killed by signal 9; trying again") == REQUESTS // 1000, run.stderr
+    result = run(command("-j", str(CHECKERS), *CHECKER), timeout=None)
+    assert result.returncode == 0, result.stderr
+    assert result.stderr.count("killed by signal 9; trying again") == REQUESTS // 1000, result.stderr
 
-    report = json.loads(run.stdout)
+    report = json.loads(result.stdout)
     for actual, expected in zip(report["decisions"], decisions, strict=True):
         assert actual == expected, (actual, expected)
     assert report["rosters"] == rosters
     assert len(report["bottlenecks"]) == 10
     assert report["bottlenecks"][0]["class"] == "c0", report["bottlenecks"]
 
-    check_resuming(options, checker, decisions, rosters)
+    check_resuming(decisions, rosters)
 
 
 if sys.argv[1:] == ["checker"]:

@@ -6,6 +6,8 @@ import signal
 import subprocess
 import time
 
+from helpers import add, command, numbered, running, wait_for_file, write_lines
+
 TIMEOUT = 3
 
 # This approves r1 as soon as the dispatcher is held up. With r2, it fills standard error and exits.
@@ -22,21 +24,15 @@ cat > /dev/null
 def check(name, request_count, hold_up):
     os.mkdir(name)
     os.chdir(name)
-    with open("u", "w") as file:
-        json.dump({"students": {"s1": 0, "s2": 0}, "classes": {"c1": 0, "c2": 0}}, file)
-    with open("r", "w") as file:
-        for n in range(1, request_count + 1):
-            print(json.dumps({"id": f"r{n}", "student": f"s{n}", "add": f"c{n}"}), file=file)
+    write_lines("u", [{"students": {"s1": 0, "s2": 0}, "classes": {"c1": 0, "c2": 0}}])
+    write_lines("r", numbered([add("s1", "c1"), add("s2", "c2")][:request_count]))
 
-    options = ["-u", "u", "-r", "r", "--retries", "0", "--timeout", f"{TIMEOUT}s"]
-    command = [os.environ["PROGRAM"], *options, "sh", "-c", CHECKER]
-    run = subprocess.Popen(command, stdout=subprocess.PIPE, stderr=subprocess.PIPE)
-    while not os.path.exists("asked"):
-        assert run.poll() is None, run.communicate()
-        time.sleep(0.02)
+    words = command("--retries", "0", "--timeout", f"{TIMEOUT}s", "sh", "-c", CHECKER)
+    with running(words, stderr=subprocess.PIPE) as process:
+        wait_for_file(process, "asked")
+        hold_up(process)
+        report = json.loads(process.communicate(timeout=30)[0])
 
-    hold_up(run)
-    report = json.loads(run.communicate(timeout=30)[0])
     assert report["decisions"][0] == {"id": "r1", "outcome": "approved"}, (name, report)
     os.chdir("..")
 
@@ -46,14 +42,14 @@ def answer_and_outlast_timeout():
     time.sleep(TIMEOUT + 0.5)
 
 
-def suspend(run):
+def suspend(process):
     """Ctrl-Z doesn't reach the checkers, which are in process groups of their own."""
-    run.send_signal(signal.SIGSTOP)
+    process.send_signal(signal.SIGSTOP)
     answer_and_outlast_timeout()
-    run.send_signal(signal.SIGCONT)
+    process.send_signal(signal.SIGCONT)
 
 
-def leave_log_unread(_run):
+def leave_log_unread(_process):
     """The dispatcher blocks as it logs the failure of r2."""
     time.sleep(1)
     answer_and_outlast_timeout()

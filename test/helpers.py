@@ -72,8 +72,8 @@ def run(words, timeout=60, **options):
     return subprocess.run(words, capture_output=True, encoding="utf-8", timeout=timeout, **options)
 
 
-def expect(code, output, words):
-    result = run(words)
+def expect(code, output, words, **options):
+    result = run(words, **options)
     assert (result.returncode, result.stdout) == (code, output), result
     return result
 

@@ -5,17 +5,16 @@ import json
 import os
 import signal
 import subprocess
-import sys
 import time
-from pathlib import Path
 
-# This denies every request. It leaves a mark when it's asked about the last, and hangs.
+from helpers import command, python, running, wait_for_file, write_lines
+
+# This denies every request, but hangs on the last. It makes a file for each that it's asked about.
 CHECKER = """
 import json, sys, time
 for line in sys.stdin:
     id = json.loads(line)["id"]
-    if id == "last":
-        open("reached", "w").close()
+    open("asked-" + id, "w").close()
     time.sleep(100 if id == "last" else 0.05)
     print(json.dumps({"id": id, "approved": False}), flush=True)
 """
@@ -34,35 +33,36 @@ UNIVERSITY = {
 }
 
 
-def write_lines(name, values):
-    Path(name).write_text("".join(json.dumps(value) + "\n" for value in values))
+def outcomes_at_signal(options, awaited_id, pause=0):
+    """Sends SIGTERM `pause` seconds after a checker is asked about the request."""
+    with running(command(*options, *python(CHECKER)), stderr=subprocess.DEVNULL) as process:
+        wait_for_file(process, f"asked-{awaited_id}", timeout=20)
+        time.sleep(pause)
+        process.terminate()
+        decisions = json.loads(process.communicate(timeout=10)[0])["decisions"]
+
+    assert process.returncode == -signal.SIGTERM, (options, process.returncode)
+    os.remove(f"asked-{awaited_id}")
+    return [entry["outcome"] for entry in decisions]
 
 
-def check(options):
-    words = [os.environ["PROGRAM"], "-u", "u", "-r", "r", *options, sys.executable, "-c", CHECKER]
-    run = subprocess.Popen(words, stdout=subprocess.PIPE, stderr=subprocess.DEVNULL)
-    try:
-        deadline = time.monotonic() + 20
-        while not os.path.exists("reached"):
-            assert time.monotonic() < deadline, f"{options}: unrelated requests are held up"
-            time.sleep(0.02)
+def check_alone():
+    """Every checker is idle when this signal comes, whereas one is busy in the checks below."""
+    write_lines("r", CHAIN)
+    assert outcomes_at_signal(["--reuse-denials"], "r0", pause=0.5)[-1] == "undecided"
 
-        run.terminate()
-        decisions = json.loads(run.communicate(timeout=10)[0])["decisions"]
-    finally:
-        run.kill()
 
-    outcomes = [entry["outcome"] for entry in decisions]
-    assert run.returncode == -signal.SIGTERM, (options, run.returncode)
+def check_beside_unrelated(*options):
+    write_lines("r", CHAIN + UNRELATED)
+    outcomes = outcomes_at_signal(options, "last")
     assert outcomes[:2] == ["denied", "denied"], options
     assert outcomes[-5:] == ["undecided", "denied", "denied", "denied", "undecided"], options
-    os.remove("reached")
 
 
 write_lines("u", [UNIVERSITY])
-write_lines("r", CHAIN + UNRELATED)
 write_lines("rulings", [{"id": request["id"], "approved": False} for request in CHAIN])
-check(["--rulings", "rulings"])
-check(["--rulings", "rulings", "--journal", "ruled"])
-check(["--reuse-denials"])
-check(["--reuse-denials", "--journal", "reused"])
+check_alone()
+check_beside_unrelated("--rulings", "rulings")
+check_beside_unrelated("--rulings", "rulings", "--journal", "ruled")
+check_beside_unrelated("--reuse-denials")
+check_beside_unrelated("--reuse-denials", "--journal", "reused")

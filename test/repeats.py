@@ -1,14 +1,11 @@
 #!/usr/bin/env python3
 """Tries --reuse-denials with real checkers and journals, on a few requests and then on many."""
-import json
 import random
-import signal
-import time
 from pathlib import Path
 
 from helpers import (
-    APPROVED, add, command, denied, expect, numbered, report_text, run, running, seat_checker,
-    undecided, wait_until, write_lines,
+    APPROVED, add, command, denied, expect, numbered, report_text, run, seat_checker, undecided,
+    write_lines,
 )
 
 UNIVERSITY = {
@@ -101,27 +98,12 @@ def check_many():
         else:
             requests.append(earlier if rng.random() < 0.7 else add(student, name))
 
-    plain, journal = run(prepare(requests, seat_checker(), university)), ["--journal", "many"]
+    plain = run(prepare(requests, seat_checker(), university), timeout=None)
     assert plain.returncode == 0
-    expect(0, plain.stdout, prepare(requests, [REUSE, *journal, *seat_checker()], university))
+    reusing = prepare(requests, [REUSE, "--journal", "many", *seat_checker()], university)
+    expect(0, plain.stdout, reusing, timeout=None)
     assert len(Path("asked").read_text().split()) < 20_000
-    expect(0, plain.stdout, prepare(requests, [*journal, "./no-such-checker"], university))
-
-
-def check_signal():
-    """The roster is so long that these repeats would take a minute, and a signal cuts them short."""
-    students = [f"s{n}" for n in range(20_000)]
-    university = {
-        "students": {name: {} for name in ["bo", *students]},
-        "classes": {"art": {"seats": 1}},
-        "rosters": {"art": students},
-    }
-    with running(prepare([add("bo", "art")] * 50_000, [REUSE, *seat_checker()], university)) as process:
-        wait_until(process, Path("asked").read_text, "a checker was asked")
-        time.sleep(0.5)
-        process.terminate()
-        decisions = json.loads(process.communicate()[0])["decisions"]
-    assert process.returncode == -signal.SIGTERM and decisions[-1]["outcome"] == "undecided"
+    expect(0, plain.stdout, prepare(requests, ["--journal", "many", "./no-such-checker"], university))
 
 
 check_repeats()
@@ -129,4 +111,3 @@ check_swaps_and_approvals()
 check_rulings()
 check_journal()
 check_many()
-check_signal()

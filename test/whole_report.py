@@ -2,14 +2,13 @@
 """Whenever a signal comes, the run prints a whole report of what was decided, and then ends by that
 signal. The report is too long for a pipe to hold, and its reader is slow."""
 import json
-import os
 import select
 import signal
 import subprocess
-import sys
-import tempfile
 import time
 from concurrent.futures import ThreadPoolExecutor
+
+from helpers import add, command, new_folder, python, running, wait_until, write_lines
 
 STUDENTS = ["ann", "bo", "cy", "di"]
 REASON_BYTES = 900_000
@@ -37,38 +36,32 @@ STAGES = {"starting": 0, "checking di": 3, "exiting": 4, "reporting": 4}
 SIGNALS = [signal.SIGINT, signal.SIGTERM, signal.SIGHUP]
 
 
-def has_reached(stage, run, folder):
+def has_reached(stage, process, folder):
     if stage == "reporting":
-        return select.select([run.stdout], [], [], 0)[0]
-    return os.path.exists(f"{folder}/reached")
+        return select.select([process.stdout], [], [], 0)[0]
+    return (folder / "reached").exists()
 
 
 def check(stage, kind):
-    folder = tempfile.mkdtemp(dir=".")
-    options = ["-u", os.path.abspath("u"), "-r", os.path.abspath("r")]
-    command = [os.environ["PROGRAM"], *options, sys.executable, "-c", CHECKER, stage]
-    run = subprocess.Popen(command, cwd=folder, stdout=subprocess.PIPE, stderr=subprocess.DEVNULL)
-    while not has_reached(stage, run, folder):
-        assert run.poll() is None, (stage, run.returncode)
-        time.sleep(0.02)
+    folder = new_folder()
+    words = command(*python(CHECKER, stage), university="../u", requests="../r")
+    with running(words, cwd=folder, stderr=subprocess.DEVNULL) as process:
+        wait_until(process, lambda: has_reached(stage, process, folder), stage)
+        process.send_signal(kind)
+        time.sleep(5)  # This outlasts the checker's grace, and then what a canceled write is allowed.
+        output = process.communicate(timeout=60)[0]
 
-    run.send_signal(kind)
-    time.sleep(5)  # This outlasts the checker's grace, and then what a canceled write is allowed.
-    output = run.communicate(timeout=60)[0]
-    assert output.endswith(b"\n}\n"), f"{kind.name} while {stage}: cut at {len(output)} bytes"
+    assert output.endswith("\n}\n"), f"{kind.name} while {stage}: cut at {len(output)} bytes"
 
     report, decided = json.loads(output), STAGES[stage]
     outcomes = ["approved"] * decided + ["undecided"] * (len(STUDENTS) - decided)
     assert [entry["outcome"] for entry in report["decisions"]] == outcomes, (stage, kind)
     assert report["rosters"] == {"art": STUDENTS[:decided]}, (stage, kind)
-    assert run.returncode == -kind, (stage, kind, run.returncode)
+    assert process.returncode == -kind, (stage, kind, process.returncode)
 
 
-with open("u", "w") as file:
-    json.dump({"students": dict.fromkeys(STUDENTS), "classes": {"art": None}}, file)
-with open("r", "w") as file:
-    for student in STUDENTS:
-        print(json.dumps({"id": student, "student": student, "add": "art"}), file=file)
+write_lines("u", [{"students": dict.fromkeys(STUDENTS), "classes": {"art": None}}])
+write_lines("r", [add(student, "art", id=student) for student in STUDENTS])
 
 # A signal that this script was told to ignore would be ignored by the runs too.
 for kind in SIGNALS:
