@@ -1,8 +1,15 @@
 // The journal's format: a header, and then numbered saves.
 //
 // A save is a line of JSON between two copies of a stamp, which has the save's number, the line's
-// checksum and its own. A crash can only cut the last save short, or leave zeros in it. So whatever
-// is left of its three parts has to agree, and other damage isn't mistaken for a crash's.
+// checksum and its own, with tabs between them. This journal has one save, whose line is shortened:
+//
+//   #lanes journal 1
+//   #1<tab>581dd826<tab>40a5d6f8
+//   [{"id":"r1","fingerprint":"47e6…","verdict":{"is_approved":true,"reason":""},"is_ruled":false}]
+//   #1<tab>581dd826<tab>40a5d6f8
+//
+// A crash can only tear the last save, which is to cut it short or leave zeros in it. So whatever
+// is left of its parts has to agree, and other damage isn't mistaken for a crash's.
 import codec
 import crc
 import json { Json }
@@ -12,6 +19,7 @@ import ./registry { Decision }
 pub const header = "#lanes journal 1\n"
 
 const checksum_size = 8
+const lost_checksum = List.filled(checksum_size, u8(0))
 const zero = ascii_set_where(c => c == 0)
 const letters = ascii_set_where(c => c is 'a'..='z')
 
@@ -64,9 +72,11 @@ fn frame(number: Int, line: [u8]) -> List<u8> {
   concat([stamp, line, "\n", stamp])
 }
 
+// Zeros stand for lost digits. If the line's checksum has any, the stamp's own is lost too.
 fn stamp_for(number: Int, line_checksum: [u8]) -> List<u8> {
   fields = concat(["{number}\t", line_checksum])
-  concat(["#", fields, "\t{checksum(fields)}\n"])
+  own_checksum = if line_checksum.has(0) { lost_checksum } else { checksum(fields).into_bytes() }
+  concat(["#", fields, "\t", own_checksum, "\n"])
 }
 
 fn checksum(bytes: [u8]) -> Text { Int(crc.crc32c(0, bytes)).hex(checksum_size) }
@@ -83,52 +93,86 @@ fn is_left_of(left: [u8], written: [u8]) -> Bool {
 
 // Whether the rest of a journal is what a crash could have left of the save with this number.
 fn is_torn_save(rest: [u8], number: Int) -> Bool {
-  // An end that's only zeroed is as good as cut off. After other damage, zeros beyond this save's
-  // end are the trace of another.
-  trimmed = rest.trim_end_chars(zero)
-  torn = if trimmed.has(0) { rest } else { trimmed }
+  torn = without_zeroed_end(rest)
+  stamp_size = stamp_for(number, lost_checksum).size
+  (opening, after_opening) = split_after(torn, stamp_size)
 
-  stamp_size = stamp_for(number, checksum("")).size
-  opening = torn.first_items(stamp_size)
-  body = torn[opening.size..]
-  start = body.cut(0).0.cut('\n').0
-  if json.find_error(start, from_request: false) is none {
-    return is_left_of(torn, frame(number, start))
-  }
+  // If the whole line is there, it tells us every byte that was being written.
+  readable = readable_part_of_line(after_opening)
+  if is_whole_json(readable) { return is_left_of(torn, frame(number, readable)) }
+  if not is_unfinished_json(readable) { return false }
 
-  // Some of the line is lost, so its checksum can't be tested, and its end may be anywhere.
-  if not is_unfinished_json(start) { return false }
-  for end in max(body.size - stamp_size - 1, 0)..=body.size {
-    (line, ending) = (body[..end], body[end..])
-    if (line.has(0) or ending.is_empty())
-        and are_torn_stamps(opening, ending, number)
-        and line.all(byte => byte == 0 or byte >= ' ') {
-      return true
-    }
+  // Some of the line is lost, so we can't test its checksum or see where it ends. Try each size
+  // that leaves no more after it than a line ending and the closing stamp.
+  min_line_size = max(after_opening.size - ("\n".size + stamp_size), 0)
+  for line_size in min_line_size..=after_opening.size {
+    (line, after_line) = split_after(after_opening, line_size)
+    (line_ending, closing) = split_after(after_line, "\n".size)
+    parts = SaveParts { opening, line, line_ending, closing }
+    if parts.fit_a_torn_line(number) { return true }
   }
 
   false
 }
 
+// An end that's only zeroed is as good as cut off. But if there are earlier zeros too, it's kept,
+// since any zeros that then go past this save's end are the trace of another save.
+fn without_zeroed_end(bytes: [u8]) -> [u8] {
+  trimmed = bytes.trim_end_chars(zero)
+  if trimmed.has(0) { bytes } else { trimmed }
+}
+
+// The first part is shorter than `size` if the bytes run out.
+fn split_after(bytes: [u8], size: Size) -> ([u8], [u8]) {
+  first = bytes.first_items(size)
+  (first, bytes[first.size..])
+}
+
+// A line can be read as far as its ending, or its first lost byte. Saved JSON never has a zero.
+fn readable_part_of_line(bytes: [u8]) -> [u8] {
+  (before_loss, _) = bytes.cut(0)
+  (readable, _) = before_loss.cut('\n')
+  readable
+}
+
+fn is_whole_json(bytes: [u8]) -> Bool { json.find_error(bytes, from_request: false) is none }
+
+// Whether this is JSON whose only fault is that it stops too soon.
 fn is_unfinished_json(bytes: [u8]) -> Bool {
   text = bytes.trim_partial_char().trim_end_chars(letters)  // Part of `true` is a syntax error.
   json.find_error(text, from_request: false)?.offset == text.size
 }
 
-// Whether these could be left of what comes before and after the line of a save with this number.
-fn are_torn_stamps(opening: [u8], ending: [u8], number: Int) -> Bool {
-  // Each digit of the checksums is taken from whichever copy still has it.
-  var stamp = concat(["#{number}\t", [0; checksum_size], "\t", [0; checksum_size], "\n"])
-  first_digit = stamp.find_or_end(0)
-  for at in 0..stamp.size {
-    for found in [opening.get(at), ending.get(at + 1)] {
-      if stamp[at] == 0 and found is some(digit) and digit is '0'..='9' | 'a'..='f' {
-        stamp[at] = digit
-      }
-    }
-  }
+// One way to divide up what's left of a save. Any parts that were cut off are empty.
+type SaveParts { opening: [u8], line: [u8], line_ending: [u8], closing: [u8] }
 
-  line_checksum = stamp[first_digit..][..checksum_size]
+// Whether a crash that tore the line of the save with this number could have left these parts.
+fn SaveParts.fit_a_torn_line(self, number: Int) -> Bool {
+  is_line_torn = @line.has(0) or @line_ending.is_empty()
+  is_line_torn
+    and is_left_of(@line_ending, "\n")
+    and are_torn_stamps(@opening, @closing, number)
+    and @line.all(byte => byte == 0 or byte >= ' ')  // Saved JSON has no control characters.
+}
+
+// Whether these could be left of two copies of one stamp, for the save with this number.
+fn are_torn_stamps(opening: [u8], closing: [u8], number: Int) -> Bool {
+  var stamp = stamp_for(number, lost_checksum)
+  line_checksum_at = stamp.find_or_end(0)
+  recover_digits(edit stamp, opening)
+  recover_digits(edit stamp, closing)
+
+  // If all of the line's checksum has been recovered, the stamp's own has to follow from it.
+  line_checksum = stamp[line_checksum_at..][..checksum_size]
   if not line_checksum.has(0) { stamp = stamp_for(number, line_checksum) }
-  is_left_of(opening, stamp) and is_left_of(ending, concat(["\n", stamp]))
+  is_left_of(opening, stamp) and is_left_of(closing, stamp)
+}
+
+// Fills in each lost digit of the stamp that this torn copy of it still has.
+fn recover_digits(edit stamp: List<u8>, torn: [u8]) {
+  require torn.size <= stamp.size
+
+  for at, byte in torn {
+    if stamp[at] == 0 and byte is '0'..='9' | 'a'..='f' { stamp[at] = byte }
+  }
 }
