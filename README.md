@@ -1,12 +1,56 @@
 # lanes
 
-Checks a batch of requests to add, drop or swap classes on several copies of your rules checker. A
-request is held back only while an earlier one that shares its student or a class is undecided. Of
-the rest, those that unblock the longest chains go first. It runs on Linux.
+`lanes` is a Linux program that decides a batch of students' requests to add, drop or swap classes. It
+doesn't know your university's rules. You give it a *checker*, which is a program of your own that
+judges one request at a time, and may be slow.
 
-    stet build -o tmp/lanes
-    tmp/lanes -u example/university.json -r example/requests.jsonl python3 example/checker.py
+To save time, `lanes` runs several copies of the checker at once, and yet nobody jumps the queue: a
+request waits until every earlier one that shares its student or a class has been decided. If the
+checker is *repeatable*, always giving the same answer to the same question, the results are those of
+handling the requests one at a time in arrival order.
 
+Requests that have to wait for one another form a *chain*, in which each shares a student or a class
+with the one before. Of the requests that are free to go, the one at the head of the longest chain gets
+the next checker.
+
+## Running it
+The folder example/ has a small university, five requests and a checker written in Python. Run these
+commands from the top of the project.
+
+```sh
+stet build -o tmp/lanes
+tmp/lanes -u example/university.json -r example/requests.jsonl python3 example/checker.py
+```
+
+The report has each decision, the final rosters and the classes that caused the most waiting. The
+times vary, and so may the order of those classes.
+
+```json
+{
+  "decisions": [
+    {"id":"r1","outcome":"approved"},
+    {"id":"r2","outcome":"approved"},
+    {"id":"r3","outcome":"approved"},
+    {"id":"r4","outcome":"denied","reason":"calculus is full"},
+    {"id":"r5","outcome":"denied","reason":"pottery is full"}
+  ],
+  "rosters": {
+    "calculus":["ann"],
+    "drama":["bo","di"],
+    "pottery":["cy"]
+  },
+  "bottlenecks": [
+    {"class":"pottery","waiting_ms":664,"requests_held":2},
+    {"class":"drama","waiting_ms":232,"requests_held":1},
+    {"class":"calculus","waiting_ms":232,"requests_held":1}
+  ]
+}
+```
+
+The later examples go on from this one, in order, and keep their files in tmp/. To start them again,
+remove that folder.
+
+## Options and exit codes
 | Option, before the checker's command | |
 |-|-|
 | `-u`, `--university FILE` | The students, classes and starting rosters |
@@ -16,13 +60,13 @@ the rest, those that unblock the longest chains go first. It runs on Linux.
 | `--reuse-denials` | Deny a repeat of a denied request without a checker, if its facts are the same. Only for a checker that's repeatable and pays no heed to a request's id |
 | `-j`, `--checkers N` | How many checkers to run at once, 4 by default |
 | `--retries N` | How many more tries a request gets if its checker fails, 2 by default |
-| `--timeout DURATION` | How long one try may take, as in `30s`, including a new checker's start-up but not the dispatcher's own delays. There's no limit by default |
+| `--timeout DURATION` | How long one try may take, as in `30s`, including a new checker's start-up but not delays in `lanes` itself. There's no limit by default |
 | `--max-answer BYTES` | How long a checker's line may be, with its line ending. It's 1048576 (1 MiB) by default |
 | `--top N` | How many classes to list as bottlenecks, 10 by default. With 0, reports can be compared |
 
 An option that's given twice is refused. The checker's own arguments may repeat.
 
-It exits with 0 if every request was decided, 1 if some weren't, 2 for a bad option, input or
+The program exits with 0 if every request was decided, 1 if some weren't, 2 for a bad option, input or
 journal, and 3 if a save failed or the report couldn't be written. With 2, no checker has started,
 there's no report, and an existing journal is unchanged.
 
@@ -38,8 +82,9 @@ both for a swap.
     {"id": "r3", "student": "di", "add": "drama"}
 
 ## The checker
-It reads a line of JSON for each request. `add` and `drop` are there if the request has them, and
-the student's `classes` lists the `name` and `facts` of each class that they're in now.
+A checker reads a *question* for each request, which is a line of JSON. `add` and `drop` are there if
+the request has them, and the student's `classes` lists the `name` and `facts` of each class that
+they're in now.
 
     {"id":"r3","student":{"name":"di","facts":{"passed":[]},"classes":[]},"add":{"name":"drama","facts":{"seats":2},"roster":["bo"]}}
 
@@ -47,7 +92,10 @@ It answers with one whole line, flushes its output, and reads the next. `reason`
 
     {"id": "r3", "approved": false, "reason": "drama is full"}
 
-If it exits, times out, closes its output, writes too long a line or writes anything else, it's
+A request that's impossible, such as dropping a class that the student isn't in, is denied even if the
+checker approves it.
+
+If a checker exits, times out, closes its output, writes too long a line or writes anything else, it's
 stopped along with whatever it started, and the request goes to a new checker. So asking twice has to
 be harmless. Once its retries are used up, the request stays undecided, and so does everything that's
 held behind it. The rest carry on. A checker that's silent can't be told from a slow one, so only
@@ -57,9 +105,9 @@ A checker that's stopped gets SIGTERM, and 2 seconds to clean up. A checker can'
 One that asks for a password there, or writes to it after `stty tostop`, fails its try.
 
 ## Output
-One JSON object, on standard output. It's also printed in full after Ctrl-C, SIGTERM or SIGHUP, which
-may take a few seconds while the checkers stop. Ctrl-C after any earlier signal quits at once, and
-loses the report.
+The report is one JSON object, on standard output. It's also printed in full after Ctrl-C, SIGTERM or
+SIGHUP, which may take a few seconds while the checkers stop. Ctrl-C after any earlier signal quits at
+once, and loses the report.
 
 - `decisions` has each request's `id`, its `outcome` (`approved`, `denied` or `undecided`) and any
   `reason`, in arrival order. One that a ruling decided ends with `"ruled":true`.
@@ -71,10 +119,18 @@ loses the report.
   counts only this run's checks.
 
 ## Resuming
-Give the run a journal. A missing or empty file starts a new one. After a kill, a power cut or a run
-that left requests undecided, run the same command again.
+A *journal* is a file in which each decision is saved as it's made. A missing or empty file starts a new
+one. After a kill, a power cut or a run that left requests undecided, run the same command again. Here
+the first run gets two of the example's requests. Then a third arrives, and only that one is checked.
 
-    lanes -u university.json -r requests.jsonl --journal week.journal python3 checker.py
+```sh
+head -n 2 example/requests.jsonl > tmp/requests.jsonl
+tmp/lanes -u example/university.json -r tmp/requests.jsonl --journal tmp/week.journal \
+  python3 example/checker.py
+head -n 3 example/requests.jsonl > tmp/requests.jsonl
+tmp/lanes -u example/university.json -r tmp/requests.jsonl --journal tmp/week.journal \
+  python3 example/checker.py
+```
 
 Saved requests are never asked about again, the others get fresh tries, and the report covers them
 all. Leave the starting rosters in the university's file. You may edit both inputs between runs, say
@@ -94,11 +150,16 @@ refused, even in the last save, so don't let an editor change a journal's tabs o
 **A journal whose end was cut off or zeroed looks like an older one, however many saves it lost.**
 
 ## Ruling by hand
-Each line of the rulings has the form of a checker's answer, with no other fields. To deny a request
-that crashes every checker, and so free those behind it:
+A *ruling* is a verdict that you give yourself, say to deny a request that crashes every checker, and so
+free those behind it. Each line of the rulings has the form of a checker's answer, with no other
+fields. Here a fourth request arrives, and a ruling denies it.
 
-    echo '{"id":"r4","approved":false,"reason":"see the registrar"}' >> rulings.jsonl
-    lanes -u university.json -r requests.jsonl --journal week.journal --rulings rulings.jsonl python3 checker.py
+```sh
+head -n 4 example/requests.jsonl > tmp/requests.jsonl
+echo '{"id":"r4","approved":false,"reason":"see the registrar"}' >> tmp/rulings.jsonl
+tmp/lanes -u example/university.json -r tmp/requests.jsonl --journal tmp/week.journal \
+  --rulings tmp/rulings.jsonl python3 example/checker.py
+```
 
 A ruling takes the place of the checker's verdict when its request's turn comes, and until then the
 request stays undecided. Approving the impossible is still a denial. Rulings also work without a
@@ -120,80 +181,91 @@ pays no heed to a request's id.** The report then has the same decisions and ros
   stays in later runs with or without the option.
 
 ## Going on with a new journal
-Raising a class's seats changes the questions of its saved requests, so it's refused. To make such an
-edit for just the requests that are left:
+Raising a class's seats changes the questions of its saved requests, so it's refused. These steps make
+such an edit for just the requests that are left. Here they give pottery a second seat, in time for
+the example's fifth request.
 
-1. Undo the edit, and get a report of what's saved. With `false` as the checker, nothing more is
-   decided.
+1. Undo the edit if you've made it, and get a report of what's saved. With `false` as the checker,
+   nothing more is decided, so this run exits with 1.
 
-       lanes -u university.json -r requests.jsonl --journal week.journal --retries 0 false > so-far.json
+   ```sh
+   cp example/requests.jsonl tmp/requests.jsonl
+   tmp/lanes -u example/university.json -r tmp/requests.jsonl --journal tmp/week.journal \
+     --retries 0 false > tmp/so-far.json
+   ```
 
 2. Make new inputs, with that report's rosters as the starting ones, and without the requests that it
-   decided or their rulings. This script writes them to the folder part2, and copies all facts byte
-   for byte. The rulings are optional.
+   decided or their rulings. This script writes them to a new folder, and copies all facts byte for
+   byte. The rulings are optional.
 
-       python3 example/carry_over.py part2 so-far.json university.json requests.jsonl rulings.jsonl
+   ```sh
+   python3 example/carry_over.py tmp/part2 tmp/so-far.json example/university.json \
+     tmp/requests.jsonl tmp/rulings.jsonl
+   ```
 
-3. Make the edit in part2/university.json, and start a new journal. Keep so-far.json, since later
+3. Make the edit in the new university.json, and start a new journal. Keep so-far.json, since later
    reports don't have its decisions.
 
-       lanes -u part2/university.json -r part2/requests.jsonl --rulings part2/rulings.jsonl \
-         --journal part2/week.journal python3 checker.py
+   ```sh
+   sed -i 's/"pottery": {"seats": 1/"pottery": {"seats": 2/' tmp/part2/university.json
+   tmp/lanes -u tmp/part2/university.json -r tmp/part2/requests.jsonl \
+     --rulings tmp/part2/rulings.jsonl --journal tmp/part2/week.journal python3 example/checker.py
+   ```
 
-## What's proved and what's tested
-These are proved for any requests, any order of replies and any failures of checkers.
-- **The queue.** A request isn't handed out, ruled on, denied as a repeat or restored from the journal
-  until every earlier one that shares its student or a class has been decided. The dispatcher never
-  waits for answers while a request that's free to go has a ruling, or could have a checker. Counting
-  the free checkers is only tested. So is how soon a free request goes, and that a long chain of
-  rulings or reused denials holds up no unrelated request, answer or signal.
-- **The order.** Of the requests that are free to go to a checker, the one at the head of the longest
-  chain is handed out, and between equals the earliest. A chain is a series of requests in arrival
-  order, each sharing a student or a class with the one before.
-- **One at a time.** If the checker gives the same answer to the same question, then every question is
-  byte for byte the one that it would get if the requests were handled one at a time, and every
-  decision is the one that would be made then. Once all are decided, the rosters match too. Rulings
-  and saved verdicts are taken as given. With `--reuse-denials`, the checker must also pay no heed to
-  ids. That a question has the right facts in it is only tested, and so is the reason given for
-  denying the impossible.
-- **Repeats.** Only a denial is reused, never an approval or a ruling, and only if the repeat's
-  question is the same but for its id. The repeat gets the same reason, and changes no roster. It's
-  only tested that every such repeat is spared, needs no free checker and isn't counted as causing
-  waiting.
-- **Rulings.** A request with a ruling is decided by no other verdict, and no checker is asked about
-  it. Its entry for the report is marked as ruled exactly when it has been decided.
-- **Saving.** With a journal, a checker's verdict, a ruling or a reused denial decides nothing until
-  its save has succeeded. A save to an open journal only succeeds once the file has been written and
-  synced. It's only tested that the journal is opened and stays open, and that the right bytes are
-  written and read back after a crash.
-- **Resuming.** If restoring the saved verdicts succeeds, each has decided the request with its id,
-  that request's question is unchanged, and no checker is asked about it. Restoring decides nothing
-  else. It's only tested that a run restores all that its journal holds, that it's refused just when
-  it should be, and which request is named. So is a whole series of runs.
-- **The rosters** are always those from carrying out the approved requests in arrival order, whatever
-  the checker answers. An approved swap changes both classes and nothing else, and a denied request
-  changes nothing. A request is approved exactly if its verdict approves it and it can be carried out.
-- **Failures.** A checker's failure decides nothing, changes no roster and lets no request go. A
-  request that's neither saved nor ruled on is only decided by a reused denial or by a verdict that
-  was read from a line with its id, and no two requests share an id. A decision is never changed
-  during a run. Noticing a failure, writing each whole question to its checker and cutting each
-  checker's output into lines are only tested.
-- **No request is lost.** If a run ends without a signal, a failed save or a checker that can't
-  start, each request has been decided, has been given up on, or is behind an undecided one. That a
-  run ends is only tested, and so is the number of tries.
+## What's proved
+These hold for any requests, any order of answers and any failures of checkers. The proofs start once
+the options and the input have been read, and stop short of printing the report. They take two
+questions to be the same if their SHA-256 hashes are.
+
+- **The queue.** No request is checked, ruled on, denied as a repeat or restored from the journal until
+  every earlier one that shares its student or a class has been decided. A run never waits for answers
+  while a request that's free to go has a ruling, or could have a checker that's counted as free.
+- **The order.** Of the requests that are free to go to a checker, the head of the longest chain goes
+  first, and between equals the earliest.
+- **One at a time.** With a repeatable checker, every question and decision is that of handling the
+  requests one at a time. Once all are decided, so are the rosters. Rulings and saved verdicts are
+  taken as given. With `--reuse-denials`, the checker must also pay no heed to ids.
+- **The rosters.** They're always those from carrying out the approved requests in arrival order. A
+  request is approved exactly if its verdict approves it and it's possible. An approved swap changes
+  both classes and nothing else, and a denial changes nothing.
+- **Failures.** A checker's failure decides nothing and lets no request go. A checker's verdict only
+  counts if it was read from a line with the request's id, which no other request has. No decision is
+  changed during a run.
+- **Rulings.** A request with a ruling goes to no checker, and gets no other verdict.
+- **Repeats.** Only a checker's denial is reused, with its reason, and only if the repeat's question is
+  the same but for its id.
+- **Saving.** While a journal is open, no new verdict decides anything until its save has been written
+  and synced.
+- **Resuming.** If restoring succeeds, each verdict that it was given has decided its own request, whose
+  question is unchanged and goes to no checker. It decides nothing else.
+- **No request is lost.** If a run ends without a signal, a failed save or a checker that can't start,
+  each request is decided, given up on, or behind an undecided one.
 - **The result.** A request's entry for the report has its own id and outcome, and its decision's
-  reason. Exit code 0 is never chosen for a run that leaves a request undecided. Putting the report
-  together, printing it and exiting with the chosen code are only tested.
+  reason. It's marked as ruled exactly if a ruling decided it. Exit code 0 is never chosen while a
+  request is undecided.
 
-The proofs start from the options and the input as they were handed to the dispatcher. Reading those
-and passing them on are only tested, as is refusing an unknown student or class. Two questions count
-as the same if their SHA-256 hashes are. That no more than `--checkers` run at once is checked
-whenever one is started. It's only tested that the dispatcher itself doesn't crash, and that a good
-answer is never taken for a failure.
+That no more than `--checkers` run at once isn't proved, but is checked whenever one is started.
 
-Also only tested: the processes, timeouts, the limit on a line, closed pipes, signals, the
-bottlenecks, the journal's lock and telling its kinds of damage apart. The tests compare whole runs
-with a one-at-a-time model, on a simulated machine and with 50,000 requests on real checkers that
-crash. Other real checkers flood their output or close their pipes, and real runs are suspended, or
-get a signal at each stage. Runs with a journal are killed and resumed on both. Power cuts are only
-simulated. Questions after going on with a new journal are compared with the original ones.
+## What's only tested
+No proof covers these jobs.
+
+- **Input:** reading the options and files, passing them on, and refusing an unknown student or class.
+- **Questions:** putting the right facts in each, and writing all of it to its checker.
+- **Checkers:** starting and stopping them, counting the free ones, and cutting their output into lines.
+- **Failures:** noticing each kind, including timeouts, long lines and closed pipes, never taking a good
+  answer for one, and giving the right number of tries.
+- **Progress:** ending every run without a crash, heeding signals, and sending a free request promptly,
+  even during a long chain of rulings or reused denials, which mustn't hold up answers either.
+- **Repeats:** sparing every one that can be spared, with no need for a free checker.
+- **The journal:** opening and locking it, keeping it open, writing the right bytes, reading them back
+  after a crash, and telling its kinds of damage apart.
+- **Resuming:** restoring all that a journal holds, refusing a run just when it should be refused,
+  naming the right request, and matching one at a time over a whole series of runs.
+- **The report:** the reason for denying the impossible, the bottlenecks, putting it all together,
+  printing it, and exiting with the chosen code.
+- **A new journal:** carrying the facts over, so that no question changes.
+
+The tests compare whole runs with a one-at-a-time model, on a simulated machine and with 50,000 requests
+on real checkers that crash. Other real checkers flood their output or close their pipes, and real runs
+are suspended, or get a signal at each stage. Runs with a journal are killed and resumed on both. Power
+cuts are only simulated.
